@@ -1,0 +1,19 @@
+# Notes
+
+## Open questions
+- **Is a long stretch far below the rest a pause, or quiet programme?** Levels alone can't tell. The
+  spec's worry is pauses, so it's taken as a pause however long it lasts. The cost: an item with a
+  jingle far louder than all of its speech reads as the jingle, and the speech stays quiet.
+- **Is a mono item played on both speakers?** Assumed so: a `mono` channel reads as the same samples
+  in stereo would. A daemon that plays it on one speaker should call the channel `center`.
+- **Should the gain have an upper limit?** The spec gives none but the ceiling, so an item that holds
+  nothing but audible hiss is raised to the target.
+
+## Rules that must always hold
+1. Long pauses in an interview never get the voices turned up.
+2. The suggested gain never pushes a measured peak over my ceiling.
+3. I'm told whenever the ceiling leaves an item short of the target, and by how much. Otherwise the
+   gain takes it to the target.
+4. The same audio reads the same however it's chopped into blocks.
+5. No peak is missed, whether it's between samples, in any channel, or at an item's very end.
+6. Bad input is refused and changes nothing. It never takes the daemon off the air.
