@@ -17,3 +17,7 @@ pub fn tone(hz: F64, level: F64, seconds: F64, rate: Int, phase: F64 = 0.0) -> L
 }
 
 pub fn silence(seconds: F64, rate: Int) -> List<F32> { List.filled(frames(seconds, rate), F32(0)) }
+
+pub fn is_about(level: F64?, expected: F64, tolerance: F64) -> Bool {
+  level is some(found) and found.is_near(expected, tolerance)
+}

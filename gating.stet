@@ -1,0 +1,70 @@
+// Sorts an item's windows by level, and tells its programme from its pauses.
+//
+// A gate that hangs from the whole item's average sinks as the pauses grow, until it lets the room
+// tone in. This one works down from the loudest windows, and stops at the first level that's too
+// far below those it has taken. It never looks at what's under that, so pauses can't move it.
+
+must only panic explicitly
+
+// The bands run down from +100 dB, which no accepted audio reaches, to the floor at -70 dB.
+const top_db = 100.0
+const band_db = 0.1
+const band_count = 1700
+
+// Band i has the powers from edges[i] down to edges[i + 1], and the last edge is the floor.
+const edges: List<F64> = List.filled_by(band_count + 1, i => power_of(top_db - band_db * F64(i)))
+
+// The gate averages over at least this many windows, which is 20 s, so that a cough or a slammed
+// door can't lift it over the voices.
+const min_windows = 200.0
+
+// The gate is 10 dB under the average.
+const loudness_gate = 0.1
+
+fn power_of(level: F64) -> F64 { F64(10).pow(level / 10.0) }
+
+// Some windows' number and total power. The number is a float so that it can't overflow, and it's
+// exact for millions of years of audio.
+data Tally { windows: F64 = 0.0, power: F64 = 0.0 }
+
+fn Tally.plus(self, other: Tally) -> Tally {
+  Tally { windows: @windows + other.windows, power: @power + other.power }
+}
+
+// What a gate lets through: the loudest `bands` bands, and their total.
+data Programme { bands: Size, total: Tally }
+
+// Its size is the same however long the item is.
+pub type Histogram { bands: List<Tally> } where bands.size == band_count
+
+pub fn Histogram.new() -> Histogram { Histogram { bands: List.filled(band_count, Tally {}) } }
+
+// Returns band_count for a power that's under the floor.
+fn band_of(power: F64) -> Size { edges[1..].partition_point(bottom => bottom > power) }
+
+pub fn Histogram.add(edit self, power: F64) {
+  band = band_of(power)
+  if band < band_count {
+    @bands[band] = @bands[band].plus(Tally { windows: 1.0, power })
+  }
+}
+
+// `gate` is the fraction of the average power that a band has to reach.
+fn Histogram.programme(self, gate: F64) -> Programme {
+  var total = Tally {}
+  for band, tally in @bands {
+    if edges[band] < gate * total.power / max(total.windows, min_windows) {
+      return Programme { bands: band, total }
+    }
+
+    total = total.plus(tally)
+  }
+
+  Programme { bands: band_count, total }
+}
+
+// Returns the programme's average power in dB, or none if no window was over the floor.
+pub fn Histogram.loudness(self) -> F64? {
+  total = @programme(loudness_gate).total
+  if total.windows == 0.0 { none } else { 10.0 * (total.power / total.windows).log10() }
+}
