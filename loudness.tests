@@ -1,0 +1,91 @@
+import ./signals { interleave, is_about, noise, silence, tone, voice }
+
+// Most tests use the lowest rate, to be quick.
+const rate = 8_000
+
+fn meter_of(samples: [F32], layout: [Speaker] = [:mono], sample_rate: Int = rate) -> Meter {
+  var meter = Meter.new(sample_rate, layout)
+  meter.add(samples)
+  meter
+}
+
+test "a 1 kHz tone in stereo reads its own level" {
+  sample_rate = each(8_000, 11_025, 44_100, 48_000, 96_000)
+  level = each(-60.0, -23.0, 0.0, 59.0)
+  channel = tone(1000.0, level, 0.5, sample_rate)
+  meter = meter_of(interleave([channel, channel]), [:left, :right], sample_rate)
+  expect is_about(meter.reading().loudness, level, 0.01)
+}
+
+test "each channel counts as its speaker does" {
+  layout: List<Speaker> = [
+    :left,
+    :right,
+    :center,
+    :low_frequency,
+    :left_surround,
+    :right_surround,
+    :mono,
+  ]
+  (at, expected) = each((0, -23.01), (1, -23.01), (2, -23.01), (4, -21.52), (5, -21.52), (6, -20.0))
+  var channels = List.filled(layout.size, silence(0.5, rate))
+  channels[3] = tone(100.0, 0.0, 0.5, rate)
+  channels[at] = tone(1000.0, -20.0, 0.5, rate)
+  expect is_about(meter_of(interleave(channels), layout).reading().loudness, expected, 0.01)
+}
+
+test "silence, and less than 400 ms, have no loudness" {
+  samples = tone(1000.0, -20.0, 0.4, rate)
+  expect meter_of(samples).reading().loudness is not none
+  expect meter_of(samples[1..]).reading().loudness is none
+  expect meter_of(silence(1.0, rate)).reading().loudness is none
+}
+
+// Four answers of 8 s, each after a pause.
+fn interview(pause: [F32]) -> Meter {
+  var meter = Meter.new(rate, [:mono])
+  answer = voice(-14.0, 8.0, rate)
+  for _ in 0..4 {
+    meter.add(pause)
+    meter.add(answer)
+  }
+
+  meter
+}
+
+test "pauses of a minute read as pauses of a second do, and almost as none" {
+  room_tone = each(-36.0, -50.0, -200.0)
+  without = interview([]).reading().loudness else panic("the voice is audible")
+  brief =
+    interview(noise(room_tone, 1.0, rate)).reading().loudness else panic("the voice is audible")
+  expect brief.is_near(without, 0.15)
+  expect is_about(interview(noise(room_tone, 60.0, rate)).reading().loudness, brief, 0.01)
+}
+
+test "the same audio reads the same however it's chopped" (sizes: List<u8>, seed: u64) {
+  layout: List<Speaker> = [:left, :right, :center]
+  samples = noise(-10.0, 1.7, rate, seed)
+  var meter = Meter.new(rate, layout), at = 0
+  for size in sizes {
+    end = min(at + Int(size) * Int(size) / 8, samples.size)
+    meter.add(samples[at..end])
+    at = end
+  }
+
+  meter.add(samples[at..])
+  expect meter.reading() == meter_of(samples, layout).reading()
+}
+
+test "a format that can't be measured is refused" {
+  expect Meter.new(each(Int.min_value(), 0, 7_999, 768_001), [:mono]) fails :sample_rate
+  expect Meter.new(48_000, List.filled(each(0, 65), Speaker.left)) fails :channel_count
+  expect Meter.new(48_000, List.filled(64, Speaker.left)) succeeds
+}
+
+test "a block with a bad sample changes nothing" {
+  var meter = meter_of(tone(1000.0, -20.0, 0.5, rate))
+  before = meter.reading()
+  bad = each(F32.nan(), F32.infinity(), F32(-1000.1), F32(32767))
+  expect meter.add(tone(1000.0, 0.0, 0.5, rate) + [bad, bad]) fails BadSample { index: 4_000 }
+  expect meter.reading() == before
+}
