@@ -18,8 +18,10 @@ const edges: List<F64> = List.filled_by(band_count + 1, i => power_of(top_db - b
 // door can't lift it over the voices.
 const min_windows = 200.0
 
-// The gate is 10 dB under the average.
+// The gate is 10 dB under the average for loudness. The range has to see the quiet passages too, so
+// for that it's 20 dB under.
 const loudness_gate = 0.1
+const range_gate = 0.01
 
 fn power_of(level: F64) -> F64 { F64(10).pow(level / 10.0) }
 
@@ -67,4 +69,23 @@ fn Histogram.programme(self, gate: F64) -> Programme {
 pub fn Histogram.loudness(self) -> F64? {
   total = @programme(loudness_gate).total
   if total.windows == 0.0 { none } else { 10.0 * (total.power / total.windows).log10() }
+}
+
+// Returns the dB between the programme's loudest 5% and its quietest 10%, or none if no window was
+// over the floor.
+pub fn Histogram.range(self) -> F64? {
+  windows = @programme(range_gate).total.windows
+  if windows == 0.0 { return none }
+  band_db * F64(@band_at_rank(windows * 90.0 / 100.0) - @band_at_rank(windows * 5.0 / 100.0))
+}
+
+// Returns the band that's reached by counting `rank` windows from the loudest.
+fn Histogram.band_at_rank(self, rank: F64) -> Size {
+  var counted = 0.0
+  for band, tally in @bands {
+    counted += tally.windows
+    if counted >= rank { return band }
+  }
+
+  panic("a rank is never more than the number of windows")
 }

@@ -44,6 +44,11 @@ test "a long jingle far above the speech is all that's measured" {
   expect is_about(histogram_of([(-30.0, 6_000), (-12.0, 200)]).loudness(), -12.0, 1e-9)
 }
 
+test "the range leaves out the extremes and the pauses" {
+  runs = [(-60.0, 100_000), (-38.05, 90), (-28.05, 400), (-20.05, 470), (-15.05, 40)]
+  expect is_about(histogram_of(runs).range(), 8.0, 1e-9)
+}
+
 // A run of windows, in the middle of the band that's `depth` bands under full scale.
 type Depth = Int where 0 <= it <= 800
 data Run { depth: Depth, windows: u8 }
@@ -73,5 +78,17 @@ test "loudness agrees with a plain sorted list" (runs: List<Run>) {
   } else {
     average = levels.sum(level => F64(10).pow(level / 10.0)) / F64(levels.size)
     expect is_about(loudness, 10.0 * average.log10(), 1e-6)
+  }
+}
+
+test "the range agrees with a plain sorted list" (runs: List<Run>) {
+  range = histogram_of(runs.map(run => (run.level(), Int(run.windows)))).range()
+  levels = plain_programme(runs, 20.0)
+  if levels.is_empty() {
+    expect range is none
+  } else {
+    loud = levels[(levels.size * 5).ceil_div(100) - 1]
+    quiet = levels[(levels.size * 90).ceil_div(100) - 1]
+    expect is_about(range, loud - quiet, 1e-9)
   }
 }

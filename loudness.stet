@@ -32,6 +32,10 @@ pub data BadSample { index: Size }
 pub data Reading {
   // In dB, without the pauses. It's none for silence, and for less than 400 ms of audio.
   loudness: F64?,
+
+  // How many dB the loud passages are over the quiet ones. It's none for silence, and for less than
+  // 3 s of audio.
+  range: F64?,
 }
 
 // Samples wait in `step` until there are 100 ms of them, so the arithmetic never sees where the
@@ -98,4 +102,6 @@ fn Meter.finish_step(edit self) {
 }
 
 // Returns what the item measures if it ends here. More can still be added afterward.
-export fn Meter.reading(self) -> Reading { Reading { loudness: @windows.loudness() } }
+export fn Meter.reading(self) -> Reading {
+  Reading { loudness: @windows.loudness(), range: @windows.range() }
+}

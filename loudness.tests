@@ -41,6 +41,20 @@ test "silence, and less than 400 ms, have no loudness" {
   expect meter_of(silence(1.0, rate)).reading().loudness is none
 }
 
+test "the range is the distance between the loud and the quiet passages" {
+  quiet = tone(1000.0, -32.05, 10.0, rate)
+  loud = tone(1000.0, -20.05, 10.0, rate)
+  expect is_about(meter_of(quiet + loud).reading().range, 12.0, 0.01)
+  expect is_about(meter_of(loud).reading().range, 0.0, 0.01)
+}
+
+test "silence, and less than 3 s, have no range" {
+  samples = tone(1000.0, -20.0, 3.0, rate)
+  expect meter_of(samples).reading().range is not none
+  expect meter_of(samples[1..]).reading().range is none
+  expect meter_of(silence(4.0, rate)).reading().range is none
+}
+
 // Four answers of 8 s, each after a pause.
 fn interview(pause: [F32]) -> Meter {
   var meter = Meter.new(rate, [:mono])
@@ -64,7 +78,7 @@ test "pauses of a minute read as pauses of a second do, and almost as none" {
 
 test "the same audio reads the same however it's chopped" (sizes: List<u8>, seed: u64) {
   layout: List<Speaker> = [:left, :right, :center]
-  samples = noise(-10.0, 1.7, rate, seed)
+  samples = noise(-10.0, 9.7, rate, seed)
   var meter = Meter.new(rate, layout), at = 0
   for size in sizes {
     end = min(at + Int(size) * Int(size) / 8, samples.size)

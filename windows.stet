@@ -8,16 +8,20 @@ pub const steps_per_second = 10
 
 // A window ends at every step.
 const loudness_steps = 4
-const kept_steps = loudness_steps
+const range_steps = 30
+const kept_steps = range_steps
 
 pub type Windows {
   // The latest steps' powers, newest first. Only the first `known` of them have happened.
   powers: [F64; kept_steps] = [0.0; kept_steps],
   known: Int = 0,
   for_loudness: Histogram,
+  for_range: Histogram,
 } where 0 <= known <= kept_steps
 
-pub fn Windows.new() -> Windows { Windows { for_loudness: Histogram.new() } }
+pub fn Windows.new() -> Windows {
+  Windows { for_loudness: Histogram.new(), for_range: Histogram.new() }
+}
 
 pub fn Windows.add_step(edit self, power: F64) {
   for i in reverse 1..kept_steps { @powers[i] = @powers[i - 1] }
@@ -25,8 +29,11 @@ pub fn Windows.add_step(edit self, power: F64) {
   if @known < kept_steps { @known += 1 }
 
   if @known >= loudness_steps { @for_loudness.add(mean(@powers[..loudness_steps])) }
+  if @known >= range_steps { @for_range.add(mean(@powers[..range_steps])) }
 }
 
 fn mean(powers: [F64]) -> F64 { powers.sum() / F64(powers.size) }
 
 pub fn Windows.loudness(self) -> F64? { @for_loudness.loudness() }
+
+pub fn Windows.range(self) -> F64? { @for_range.range() }
