@@ -3,6 +3,7 @@
 // A panic would take the daemon off the air.
 must only panic explicitly
 
+import ./peaks { Heights, Peaks }
 import ./weighting { SampleRate, Weighting }
 import ./windows { Windows, steps_per_second }
 
@@ -36,20 +37,36 @@ pub data Reading {
   // How many dB the loud passages are over the quiet ones. It's none for silence, and for less than
   // 3 s of audio.
   range: F64?,
+
+  // The highest point of any channel's wave, on a sample or between two, in dB relative to full
+  // scale. It's none only if every sample is 0.
+  peak: F64?,
+
+  // The same for the samples alone.
+  sample_peak: F64?,
 }
 
 // Samples wait in `step` until there are 100 ms of them, so the arithmetic never sees where the
 // caller's blocks begin and end.
-type Channel { speaker: Speaker, step: List<F32>, weighting: Weighting } where step.size > 0
+type Channel { speaker: Speaker, step: List<F32>, weighting: Weighting, peaks: Peaks }
+  where step.size > 0
 
 fn Channel.new(speaker: Speaker, rate: SampleRate, step_frames: Size) -> Channel {
   require step_frames > 0
 
-  Channel { speaker, step: List.filled(step_frames, F32(0)), weighting: Weighting.new(rate) }
+  Channel {
+    speaker,
+    step: List.filled(step_frames, F32(0)),
+    weighting: Weighting.new(rate),
+    peaks: Peaks.new(),
+  }
 }
 
 // Measures a full step, and returns this channel's share of its power.
-fn Channel.measure_step(edit self) -> F64 { @speaker.weight * @weighting.power(@step) }
+fn Channel.measure_step(edit self) -> F64 {
+  @peaks.add(@step)
+  @speaker.weight * @weighting.power(@step)
+}
 
 // The meter for one item.
 pub type Meter {
@@ -103,5 +120,26 @@ fn Meter.finish_step(edit self) {
 
 // Returns what the item measures if it ends here. More can still be added afterward.
 export fn Meter.reading(self) -> Reading {
-  Reading { loudness: @windows.loudness(), range: @windows.range() }
+  heights = @heights()
+  Reading {
+    loudness: @windows.loudness(),
+    range: @windows.range(),
+    peak: decibels(heights.wave),
+    sample_peak: decibels(heights.sample),
+  }
+}
+
+// The samples that are still waiting in a step count too, even those of half a frame.
+fn Meter.heights(self) -> Heights {
+  var heights = Heights {}
+  for index, channel in @channels {
+    waiting = if index < @next_channel { @next_frame + 1 } else { @next_frame }
+    heights = heights.highest(channel.peaks.ending_with(channel.step[..waiting]))
+  }
+
+  heights
+}
+
+fn decibels(height: F32) -> F64? {
+  if height > 0.0 { 20.0 * F64(height).log10() } else { none }
 }

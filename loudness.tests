@@ -55,6 +55,26 @@ test "silence, and less than 3 s, have no range" {
   expect meter_of(silence(4.0, rate)).reading().range is none
 }
 
+test "a click is found in any channel, in any step, and in half a frame at the very end" {
+  before = List.filled(each(0, 1, 2, 2_398, 2_399, 2_400, 2_401), F32(0))
+  after = List.filled(each(0, 1, 5_000), F32(0))
+  reading = meter_of(before + [F32(-0.5)] + after, [:left, :low_frequency, :right]).reading()
+  expect is_about(reading.peak, -6.02, 0.001) and reading.sample_peak == reading.peak
+}
+
+test "a peak between two steps is found" {
+  samples = List.filled(799, F32(0)) + [F32(0.5), F32(0.5)] + List.filled(each(0, 2_000), F32(0))
+  reading = meter_of(samples).reading()
+  expect is_about(reading.peak, -3.94, 0.02) and is_about(reading.sample_peak, -6.02, 0.001)
+}
+
+test "only digital silence has no peak" {
+  expect meter_of([]).reading()
+    == Reading { loudness: none, range: none, peak: none, sample_peak: none }
+  expect meter_of(silence(0.5, rate)).reading() == meter_of([]).reading()
+  expect is_about(meter_of([F32(1e-30)]).reading().peak, -600.0, 0.001)
+}
+
 // Four answers of 8 s, each after a pause.
 fn interview(pause: [F32]) -> Meter {
   var meter = Meter.new(rate, [:mono])
@@ -83,6 +103,7 @@ test "the same audio reads the same however it's chopped" (sizes: List<u8>, seed
   for size in sizes {
     end = min(at + Int(size) * Int(size) / 8, samples.size)
     meter.add(samples[at..end])
+    _ = meter.reading()
     at = end
   }
 
