@@ -3,7 +3,9 @@
 // A panic would take the daemon off the air.
 must only panic explicitly
 
+import ./gain  // This puts its exports in the C library too.
 import ./peaks { Heights, Peaks }
+import ./reading { Reading }
 import ./weighting { SampleRate, Weighting }
 import ./windows { Windows, steps_per_second }
 
@@ -29,22 +31,6 @@ pub type BadFormat = sample_rate | channel_count
 
 // `index` is the block's first sample that's NaN or beyond max_sample.
 pub data BadSample { index: Size }
-
-pub data Reading {
-  // In dB, without the pauses. It's none for silence, and for less than 400 ms of audio.
-  loudness: F64?,
-
-  // How many dB the loud passages are over the quiet ones. It's none for silence, and for less than
-  // 3 s of audio.
-  range: F64?,
-
-  // The highest point of any channel's wave, on a sample or between two, in dB relative to full
-  // scale. It's none only if every sample is 0.
-  peak: F64?,
-
-  // The same for the samples alone.
-  sample_peak: F64?,
-}
 
 // Samples wait in `step` until there are 100 ms of them, so the arithmetic never sees where the
 // caller's blocks begin and end.

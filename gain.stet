@@ -1,0 +1,83 @@
+// Decides an item's gain from its reading.
+
+must only panic explicitly
+
+import ./reading { Reading }
+
+// A peak is kept this many dB under the ceiling, so that rounding can't carry it over when the
+// daemon multiplies the samples.
+export const ceiling_margin = 0.01
+
+// What the station wants, in dB. Each is from -70 to 0.
+pub data Goal { target: F64, ceiling: F64 }
+
+pub type Outcome =
+  // The gain takes the item to the target.
+  | on_target
+  // The ceiling leaves the item this many dB under the target.
+  | short_of_target(F64)
+  // The item has no loudness, so the gain is 0, or less if its peak needs that.
+  | unmeasured
+
+// `gain` is in dB, so the samples are to be multiplied by pow(10, gain / 20).
+pub data Suggestion { gain: F64, outcome: Outcome }
+
+// `reading` is for one that no meter could have given.
+pub type BadRequest = target | ceiling | reading
+
+// Suggests the gain that takes an item nearest to the target without passing the ceiling.
+export fn suggest_gain(reading: Reading, goal: Goal) -> Suggestion fails BadRequest {
+  claim succeeds
+    == (-70.0 <= goal.target <= 0.0 and -70.0 <= goal.ceiling <= 0.0 and is_possible(reading))
+
+  // The peak stays under the ceiling.
+  claim if succeeds and reading.peak is some(peak) { peak + result.gain <= goal.ceiling - 0.009 }
+
+  // The item reaches the target, or else the engineer is told how far short it is, and the peak
+  // leaves no room for more.
+  claim if succeeds and reading.loudness is some(loudness) {
+    match result.outcome {
+      :on_target => (loudness + result.gain - goal.target).abs() <= 1e-9
+      :short_of_target(shortfall) => shortfall > 0.0
+        and (loudness + result.gain + shortfall - goal.target).abs() <= 1e-9
+        and reading.peak is some(peak)
+        and peak + result.gain >= goal.ceiling - 0.011
+      :unmeasured => false
+    }
+  }
+
+  // What couldn't be measured is never turned up, and is turned down no more than its peak needs.
+  claim if succeeds and reading.loudness is none {
+    result.outcome is :unmeasured
+      and result.gain <= 0.0
+      and (result.gain == 0.0
+        or (reading.peak is some(peak) and peak + result.gain >= goal.ceiling - 0.011))
+  }
+
+  if not is_setting(goal.target) { fail :target }
+  if not is_setting(goal.ceiling) { fail :ceiling }
+  if not is_possible(reading) { fail :reading }
+
+  peak = reading.peak else return Suggestion { gain: 0.0, outcome: :unmeasured }
+  allowed = goal.ceiling - ceiling_margin - peak
+
+  loudness = reading.loudness
+    else return Suggestion { gain: min(allowed, 0.0), outcome: :unmeasured }
+  wanted = goal.target - loudness
+
+  if wanted <= allowed { return Suggestion { gain: wanted, outcome: :on_target } }
+  Suggestion { gain: allowed, outcome: :short_of_target(wanted - allowed) }
+}
+
+// Nothing under -70 dB is measured, and a setting over full scale has probably lost its minus sign.
+fn is_setting(level: F64) -> Bool { -70.0 <= level <= 0.0 }
+
+// The daemon may have stored the reading, so it's checked again. The faintest float is -897 dB.
+fn is_possible(reading: Reading) -> Bool {
+  match (reading.loudness, reading.peak) {
+    (none, none) => true
+    (none, some(peak)) => peak.abs() <= 1000.0
+    (some(loudness), some(peak)) => loudness.abs() <= 1000.0 and peak.abs() <= 1000.0
+    (some(_), none) => false
+  }
+}

@@ -1,0 +1,80 @@
+import ./loudness { Meter }
+import ./signals { amplitude, is_about, noise, tone, voice }
+
+const station = Goal { target: -23.0, ceiling: -1.0 }
+
+fn reading_with(loudness: F64?, peak: F64?) -> Reading {
+  Reading { loudness, range: none, peak, sample_peak: peak }
+}
+
+test "an item with room is taken to the target" {
+  expect suggest_gain(reading_with(-30.0, -12.0), station)
+    == Suggestion { gain: 7.0, outcome: :on_target }
+  expect suggest_gain(reading_with(-9.0, 1.5), station)
+    == Suggestion { gain: -14.0, outcome: :on_target }
+}
+
+test "the ceiling holds a quiet item back, and may even turn it down" {
+  (peak, gain) = each((-4.0, 2.99), (1.0, -2.01))
+  suggestion = suggest_gain(reading_with(-30.0, peak), station)
+  expect suggestion.gain.is_near(gain, 1e-9)
+  expect suggestion.outcome is :short_of_target(shortfall) and shortfall.is_near(7.0 - gain, 1e-9)
+}
+
+test "an item with no loudness is only ever turned down" {
+  untouched = Suggestion { gain: 0.0, outcome: :unmeasured }
+  expect suggest_gain(reading_with(none, none), station) == untouched
+  expect suggest_gain(reading_with(none, -80.0), station) == untouched
+  expect suggest_gain(reading_with(none, 0.0), station)
+    == Suggestion { gain: -1.01, outcome: :unmeasured }
+}
+
+test "bad settings and impossible readings are refused" {
+  good = reading_with(-30.0, -12.0)
+  bad_setting = each(F64.nan(), 23.0, 0.01, -70.01)
+  expect suggest_gain(good, Goal { ..station, target: bad_setting }) fails :target
+  expect suggest_gain(good, Goal { ..station, ceiling: bad_setting }) fails :ceiling
+
+  bad_level = each(F64.nan(), -F64.infinity(), 1001.0)
+  expect suggest_gain(reading_with(bad_level, -12.0), station) fails :reading
+  expect suggest_gain(reading_with(-30.0, bad_level), station) fails :reading
+  expect suggest_gain(reading_with(-30.0, none), station) fails :reading
+}
+
+fn measure(samples: [F32]) -> Reading {
+  var meter = Meter.new(8_000, [:mono])
+  meter.add(samples)
+  meter.reading()
+}
+
+test "the faintest and the loudest audio get a suggestion" {
+  height = each(F32.from_bits(1), F32(1000))
+  samples = List.filled_by(4_000, i => if i % 2 == 0 { height } else { -height })
+  expect suggest_gain(measure(samples), station) succeeds
+}
+
+type Sound = speech | hiss | hidden_peaks | click
+type Setting = Int where -40 <= it <= 0
+
+test "measured again after its gain, an item is where it was said to be" (
+  sound: Sound,
+  level: Setting,
+  target: Setting,
+  ceiling: Setting,
+) {
+  samples = match sound {
+    :speech => voice(F64(level), 0.75, 8_000)
+    :hiss => noise(F64(level), 0.75, 8_000)
+    :hidden_peaks => tone(2_000.0, F64(level), 0.75, 8_000, phase: 0.785)
+    :click => tone(1_000.0, F64(level) - 20.0, 0.75, 8_000) + [F32(1)]
+  }
+
+  goal = Goal { target: F64(target), ceiling: F64(ceiling) / 4.0 }
+  suggestion = suggest_gain(measure(samples), goal)
+  factor = F32(amplitude(suggestion.gain))
+  after = measure(samples.map(sample => sample * factor))
+
+  shortfall = if suggestion.outcome is :short_of_target(by) { by } else { 0.0 }
+  expect after.peak is some(peak) and peak <= goal.ceiling
+  expect is_about(after.loudness, goal.target - shortfall, 0.001)
+}
