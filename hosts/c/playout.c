@@ -1,0 +1,118 @@
+// A small caller. It meters one item, as a playout daemon would, and prints the suggested gain.
+// The item is raw, interleaved 32-bit floats on standard input.
+#include <errno.h>
+#include <math.h>
+#include <stdio.h>
+#include <stdlib.h>
+#include <string.h>
+
+#include "loudness.h"
+
+static const struct {
+  const char *name;
+  size_t channels;
+  loudness_Speaker speakers[6];
+} layouts[] = {
+  {"mono", 1, {loudness_Speaker_mono}},
+  {"stereo", 2, {loudness_Speaker_left, loudness_Speaker_right}},
+  {"5.1", 6, {loudness_Speaker_left, loudness_Speaker_right, loudness_Speaker_center,
+              loudness_Speaker_low_frequency, loudness_Speaker_left_surround,
+              loudness_Speaker_right_surround}},
+};
+
+// Returns no speakers for a name that isn't known.
+static loudness_SpeakerSlice find_layout(const char *name) {
+  for (size_t i = 0; i < sizeof layouts / sizeof *layouts; i++) {
+    if (strcmp(name, layouts[i].name) == 0) {
+      return (loudness_SpeakerSlice){layouts[i].speakers, layouts[i].channels};
+    }
+  }
+  return (loudness_SpeakerSlice){NULL, 0};
+}
+
+// These two return a value that the library refuses if the text isn't a number.
+static int64_t parse_rate(const char *text) {
+  char *end;
+  long long rate = strtoll(text, &end, 10);
+  return *end ? 0 : rate;
+}
+
+static double parse_level(const char *text) {
+  char *end;
+  double level = strtod(text, &end);
+  return end == text || *end ? NAN : level;
+}
+
+static int complain(const char *message) {
+  fprintf(stderr, "playout: %s\n", message);
+  return 1;
+}
+
+// Returns what went wrong, or NULL once the whole input is in the meter.
+static const char *add_input(loudness_Meter *meter) {
+  float block[4096];
+  size_t bytes;
+  while ((bytes = fread(block, 1, sizeof block, stdin)) > 0 && !ferror(stdin)) {
+    if (bytes % sizeof *block != 0) return "the input ends in the middle of a sample";
+
+    loudness_F32Slice samples = {block, bytes / sizeof *block};
+    if (loudness_Meter_add(meter, samples).kind == loudness_NothingOrBadSample_failed) {
+      return "the input has a sample that isn't audio";
+    }
+  }
+  return ferror(stdin) ? strerror(errno) : NULL;
+}
+
+static void print_level(const char *name, loudness_F64OrNone level) {
+  if (level.is_some) printf("%-12s %6.2f dB\n", name, level.value);
+  else printf("%-12s %6s\n", name, "none");
+}
+
+static void print_suggestion(loudness_Suggestion suggestion) {
+  printf("%-12s %+6.2f dB, ", "gain", suggestion.gain);
+  switch (suggestion.outcome.kind) {
+    case loudness_Outcome_on_target:
+      puts("on target");
+      break;
+    case loudness_Outcome_short_of_target:
+      printf("and the ceiling leaves it %.2f dB short\n", suggestion.outcome.short_of_target);
+      break;
+    case loudness_Outcome_unmeasured:
+      puts("too short or too quiet to measure");
+      break;
+  }
+}
+
+int main(int argc, char **argv) {
+  if (argc != 5) {
+    fputs("usage: playout RATE mono|stereo|5.1 TARGET_DB CEILING_DB < ITEM.f32\n", stderr);
+    return 2;
+  }
+
+  loudness_MeterOrBadFormat made = loudness_Meter_new(parse_rate(argv[1]), find_layout(argv[2]));
+  if (made.kind == loudness_MeterOrBadFormat_failed) {
+    return complain(made.failed == loudness_BadFormat_sample_rate
+                        ? "the rate has to be from 8000 to 768000"
+                        : "the layout has to be mono, stereo or 5.1");
+  }
+
+  const char *problem = add_input(&made.ok);
+  loudness_Reading reading = loudness_Meter_reading(&made.ok);
+  loudness_drop_Meter(&made.ok);
+  if (problem) return complain(problem);
+
+  loudness_Goal goal = {.target = parse_level(argv[3]), .ceiling = parse_level(argv[4])};
+  loudness_SuggestionOrBadRequest suggested = loudness_suggest_gain(&reading, &goal);
+  if (suggested.kind == loudness_SuggestionOrBadRequest_failed) {
+    return complain(suggested.failed == loudness_BadRequest_reading
+                        ? "the reading is impossible"
+                        : "the target and the ceiling have to be from -70 to 0");
+  }
+
+  print_level("loudness", reading.loudness);
+  print_level("range", reading.range);
+  print_level("peak", reading.peak);
+  print_level("sample peak", reading.sample_peak);
+  print_suggestion(suggested.ok);
+  return 0;
+}

@@ -1,0 +1,32 @@
+#!/bin/sh
+# Builds the library for C, and runs its callers. It runs in the package's folder.
+set -eu
+
+stet build --lib c loudness.stet -o dist/c
+compile="cc -O2 -Wall -Wextra -Werror -Idist/c"
+$compile hosts/c/playout.c dist/c/libloudness.a -o dist/playout
+$compile hosts/c/synthesize.c -lm -o dist/synthesize
+
+for item in interview music archive; do
+  echo "== $item"
+  dist/synthesize $item | dist/playout 48000 mono -23 -1
+done > dist/playout.txt
+echo "== nothing" >> dist/playout.txt
+dist/playout 44100 5.1 -23 -1 < /dev/null >> dist/playout.txt
+diff hosts/c/playout.expected dist/playout.txt
+
+# Takes the message that's expected, the input's bytes, and playout's arguments.
+expect_refusal() {
+  message=$1 input=$2 status=0
+  shift 2
+  printf "$input" | dist/playout "$@" > dist/refusal.txt 2>&1 || status=$?
+  test $status = 1
+  echo "playout: $message" | diff - dist/refusal.txt
+}
+
+expect_refusal "the rate has to be from 8000 to 768000" '' 48k mono -23 -1
+expect_refusal "the layout has to be mono, stereo or 5.1" '' 48000 quad -23 -1
+expect_refusal "the target and the ceiling have to be from -70 to 0" '' 48000 mono 23 -1
+expect_refusal "the target and the ceiling have to be from -70 to 0" '' 48000 mono -23 none
+expect_refusal "the input has a sample that isn't audio" '\377\377\377\377' 48000 mono -23 -1
+expect_refusal "the input ends in the middle of a sample" '\0\0\0\0\0' 48000 mono -23 -1
