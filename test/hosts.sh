@@ -6,6 +6,9 @@ stet build --lib c loudness.stet -o dist/c
 compile="cc -O2 -Wall -Wextra -Werror -Idist/c"
 $compile hosts/c/playout.c dist/c/libloudness.a -o dist/playout
 $compile hosts/c/synthesize.c -lm -o dist/synthesize
+$compile hosts/c/test_meter.c dist/c/libloudness.a -pthread -lm -o dist/test_meter
+
+dist/test_meter
 
 for item in interview music archive; do
   echo "== $item"
