@@ -1,5 +1,7 @@
 // Measures how loud a radio item is. README.md describes the method.
 
+part chopping
+
 // A panic would take the daemon off the air.
 must only panic explicitly
 
@@ -80,8 +82,22 @@ export fn Meter.new(sample_rate: Int, layout: [Speaker]) -> Meter fails BadForma
 // Adds the item's next samples, which are interleaved. A block can have any size, and may end in
 // the middle of a frame. One that has a bad sample is refused whole.
 export fn Meter.add(edit self, block: [F32]) fails BadSample {
+  claim succeeds == block.all(sample => F64(sample).abs() <= 1000.0)
+  claim if fails { identical(self, old self) }
+
+  // Only the samples and their order matter.
+  claim if succeeds { identical(after_each(old self, block), some(self)) }
+
+  // It's safe to call from an audio thread.
+  claim never allocates
+  claim never frees
+
   if block.find_where(sample => not is_audio(sample)) is some(index) { fail BadSample { index } }
-  for sample in block { @push(sample) }
+  for at, sample in block {
+    invariant identical(after_each(old self, block[..at]), some(self))
+
+    @push(sample)
+  }
 }
 
 fn is_audio(sample: F32) -> Bool { F64(sample).abs() <= max_sample }
