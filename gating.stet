@@ -4,6 +4,8 @@
 // tone in. This one works down from the loudest windows, and stops at the first level that's too
 // far below those it has taken. It never looks at what's under that, so pauses can't move it.
 
+part pauses
+
 must only panic explicitly
 
 // The bands run down from +100 dB, which no accepted audio reaches, to the floor at -70 dB.
@@ -53,8 +55,15 @@ pub fn Histogram.add(edit self, power: F64) {
 
 // `gate` is the fraction of the average power that a band has to reach.
 fn Histogram.programme(self, gate: F64) -> Programme {
+  claim identical(result, programme_from(@bands, gate, 0, Tally {}))
+
   var total = Tally {}
   for band, tally in @bands {
+    invariant identical(
+      programme_from(@bands, gate, band, total),
+      programme_from(@bands, gate, 0, Tally {}),
+    )
+
     if edges[band] < gate * total.power / max(total.windows, min_windows) {
       return Programme { bands: band, total }
     }
