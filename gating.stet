@@ -44,7 +44,12 @@ pub type Histogram { bands: List<Tally> } where bands.size == band_count
 pub fn Histogram.new() -> Histogram { Histogram { bands: List.filled(band_count, Tally {}) } }
 
 // Returns band_count for a power that's under the floor.
-fn band_of(power: F64) -> Size { edges[1..].partition_point(bottom => bottom > power) }
+fn band_of(power: F64) -> Size {
+  claim result == 0 or edges[result] > power
+  claim result == band_count or not (edges[result + 1] > power)
+
+  edges[1..].partition_point(bottom => bottom > power)
+}
 
 pub fn Histogram.add(edit self, power: F64) {
   band = band_of(power)
