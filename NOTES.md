@@ -16,4 +16,15 @@
    gain takes it to the target.
 4. The same audio reads the same however it's chopped into blocks.
 5. No peak is missed, whether it's between samples, in any channel, or at an item's very end.
-6. Bad input is refused and changes nothing. It never takes the daemon off the air.
+6. A bad sample, rate, channel count or setting is refused and changes nothing. It never takes the
+   daemon off the air.
+
+## Other rules
+- An item's last part of 100 ms, if it's incomplete, counts for the peaks but not for the loudness or
+  the range.
+- At a rate that isn't a multiple of 10, those 100 ms are rounded down to whole frames.
+- An item under 3 s has no range. Only one whose samples are all 0 has no peak.
+- Peaks between samples aren't looked for in audio under -400 dB.
+- An unmeasured item is still turned down if its peak is over the ceiling.
+- A stored reading is refused if its loudness or peak is NaN or beyond ±1000 dB, or if it has a
+  loudness but no peak.

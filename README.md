@@ -1,4 +1,120 @@
 # loudness
 
-A loudness meter for a radio playout daemon, written in Stet and called from C. SPEC.md says what
-it's for, and NOTES.md has the rules that it must keep.
+A loudness meter for a radio playout daemon, written in Stet and called from C. Give it an item's
+samples, and it reports the item's loudness, loudness range and peaks, and suggests a gain toward
+your target that keeps the peaks under your ceiling. Decoding, scheduling and applying the gain are
+the daemon's work.
+
+The method borrows ideas from broadcast meters, but **it doesn't claim to comply with any standard.**
+
+## Try it
+
+    stet release --lib c loudness.stet -o dist/c
+    cc -O2 -Idist/c hosts/c/playout.c dist/c/libloudness.a -o dist/playout
+    cc -O2 hosts/c/synthesize.c -lm -o dist/synthesize
+    dist/synthesize archive | dist/playout 48000 mono -23 -1
+
+That meters quiet music with one click in it, for a target of -23 dB and a ceiling of -1 dB:
+
+    loudness     -36.07 dB
+    range          6.80 dB
+    peak          -3.95 dB
+    sample peak   -6.02 dB
+    gain          +2.94 dB, and the ceiling leaves it 10.13 dB short
+
+The other items are `interview` and `music`. `playout` reads any raw, interleaved 32-bit floats.
+
+## Call it from C
+
+```c
+#include <stdio.h>
+#include "loudness.h"
+
+// Returns false if the item can't be metered.
+bool find_gain(const float *samples, size_t count, double *gain_db) {
+  loudness_Speaker stereo[] = {loudness_Speaker_left, loudness_Speaker_right};
+  loudness_MeterOrBadFormat made = loudness_Meter_new(48000, (loudness_SpeakerSlice){stereo, 2});
+  if (made.kind != loudness_MeterOrBadFormat_ok) return false;
+
+  // Make this call for each block, as it's decoded.
+  loudness_NothingOrBadSample added = loudness_Meter_add(&made.ok, (loudness_F32Slice){samples, count});
+
+  loudness_Reading reading = loudness_Meter_reading(&made.ok);
+  loudness_drop_Meter(&made.ok);
+  if (added.kind != loudness_NothingOrBadSample_ok) return false;
+
+  loudness_Goal goal = {.target = -23, .ceiling = -1};
+  loudness_SuggestionOrBadRequest suggested = loudness_suggest_gain(&reading, &goal);
+  if (suggested.kind != loudness_SuggestionOrBadRequest_ok) return false;
+
+  if (suggested.ok.outcome.kind == loudness_Outcome_short_of_target) {
+    printf("%.1f dB short of the target\n", suggested.ok.outcome.short_of_target);
+  }
+  *gain_db = suggested.ok.gain;  // Multiply the samples by pow(10, gain / 20).
+  return true;
+}
+```
+
+- Keep one meter for each item. Meters share nothing, but don't use one on two threads at once.
+- The rate is from 8,000 to 768,000 Hz, with 1 to 64 channels. The target and the ceiling are from
+  -70 to 0 dB.
+- Samples are interleaved floats, with full scale at 1. A block can have any size, and may end in the
+  middle of a frame. A block with a NaN, or a sample beyond ±1000, is refused whole.
+- A reading is of the audio so far, as if it ended there, so take the gain from a whole item's. It's
+  plain data, which you can store and use again with another target.
+- Only `loudness_Meter_new` allocates: about 55 KB, plus 100 ms of samples. It aborts the process if
+  memory runs out, or if a speaker isn't one of the header's constants, unless you call it inside
+  `loudness_TRY`. An hour of 48 kHz stereo takes about 3 s on one core of a recent server.
+
+## How it measures
+
+**Hearing.** Each channel goes through a second-order high-pass at 38 Hz (Q 0.5) and a 4 dB treble
+shelf at 1.5 kHz (Q 0.71), scaled to leave 1 kHz unchanged. The channels' powers are added, with
+weights of 1 for left, right and center, 1.41 for surrounds, 0 for low frequency, and 2 for mono,
+which is played on two speakers. A full-scale 1 kHz sine in stereo reads 0 dB.
+
+**Loudness** is the average power of the 400 ms windows that pass the gate. One ends every 100 ms.
+
+**The gate** drops windows under -70 dB, and sorts the rest into bands of 0.1 dB. It takes bands from
+the loudest down, and stops at the first that's more than 10 dB under the average of the windows
+that it has taken. What's below that is a pause, and can't move the gate however long it lasts. Until
+it has 20 s of windows, it averages as if silence made up the rest, so that a cough or a slammed door
+doesn't shut out the voices. That has three limits:
+- Background within 10 dB of the voices counts as programme. With only 2 s of voice, that's 20 dB.
+- The windows at a pause's edges are partly empty. Each pause lowers the reading as up to 0.3 s of
+  silence in the programme would, which is about 0.15 dB between answers of 8 s.
+- If 20 s of an item is more than 10 dB over all the rest, only that part is measured.
+
+**Range** is the distance from the 10th to the 95th percentile of 3 s windows, to the nearest band.
+Its gate works the same way, but 20 dB down, so background above that widens the range.
+
+**Peaks** are found in every channel, at 8 points per sample, by a 32-tap sinc under a Kaiser window
+(β 5.5). A tone up to 0.44 of the sample rate reads at most 0.15 dB low or 0.03 dB high. Above that,
+a peak between samples may read lower, so leave some room in your ceiling.
+
+**Gain** is the target less the loudness, but never more than would put the peak 0.01 dB under the
+ceiling. An item that's silent or under 400 ms is `unmeasured`, and is never turned up.
+
+## What's proved
+
+- The suggested gain never takes the reading's peak over the ceiling. Finding that peak is only
+  tested.
+- The gain takes the reading's loudness to the target, or else you're told how far short it falls,
+  and the peak is then within 0.011 dB of the ceiling. An unmeasured item is never turned up.
+- Cutting a block of valid samples in two, anywhere, leaves exactly the same meter, and so any
+  chopping does.
+- Adding windows that are under the gate, however many, changes neither the gate nor the loudness.
+  Where the gate lies, and how samples become windows, are only tested.
+- A block is refused exactly when it has a bad sample, and then the meter is unchanged.
+- No index or integer goes out of range. The code has one deliberate panic, in finding the range's
+  percentiles, and it's only tested that nothing reaches it.
+
+## What's only tested
+
+The filter's response, the channels' weights, the range and the peaks' accuracy are tested too, and
+not proved. The gate and the peak finder are compared with plain versions. Items are measured again
+after their gain is applied. test/hosts.sh runs the C callers, with several threads, an hour-long
+pause and the largest format.
+
+All the test audio is synthesized: sines, seeded white noise as room tone, clicks, chords, and a
+140 Hz buzz in syllables as a voice (signals.tests and hosts/c/). No real recording has been tried.
