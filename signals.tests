@@ -2,6 +2,7 @@
 
 import math { tau }
 import random
+import ./weighting { SampleRate, Weighting }
 
 pub fn amplitude(level: F64) -> F64 { F64(10).pow(level / 20.0) }
 
@@ -41,6 +42,13 @@ pub fn interleave(channels: [List<F32>]) -> List<F32> {
     channels.size * channels[0].size,
     i => channels[i % channels.size][i / channels.size],
   )
+}
+
+// Returns the power that's heard in each 100 ms of one channel.
+pub fn step_powers(samples: [F32], rate: SampleRate) -> List<F64> {
+  var weighting = Weighting.new(rate), powers = List<F64>()
+  for step in samples.chunks(rate / 10) { powers.push(weighting.power(step)) }
+  powers
 }
 
 pub fn is_about(level: F64?, expected: F64, tolerance: F64) -> Bool {

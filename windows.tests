@@ -1,24 +1,16 @@
-import ./signals { is_about, noise, tone, voice }
-import ./weighting { Weighting }
+import ./signals { is_about, noise, step_powers, tone, voice }
 
 const rate = 8_000
-
-// Returns the power of each of the samples' steps.
-fn steps_of(samples: [F32]) -> List<F64> {
-  var weighting = Weighting.new(rate), steps = List<F64>()
-  for step in samples.chunks(rate / 10) { steps.push(weighting.power(step)) }
-  steps
-}
 
 // Each sound is 10 s long, after which the voice repeats itself. Its syllables meet the steps
 // differently when it's `late` by some hundredths of a second.
 fn speech(late: Size = 0) -> List<F64> {
-  steps_of(voice(0.0, 11.0, rate)[late * rate / 100..][..10 * rate])
+  step_powers(voice(0.0, 11.0, rate)[late * rate / 100..][..10 * rate], rate)
 }
 
-fn jingle() -> List<F64> { steps_of(tone(1000.0, 0.0, 10.0, rate)) }
-fn hum() -> List<F64> { steps_of(tone(100.0, 0.0, 10.0, rate)) }
-fn room_tone() -> List<F64> { steps_of(noise(0.0, 10.0, rate)) }
+fn jingle() -> List<F64> { step_powers(tone(1000.0, 0.0, 10.0, rate), rate) }
+fn hum() -> List<F64> { step_powers(tone(100.0, 0.0, 10.0, rate), rate) }
+fn room_tone() -> List<F64> { step_powers(noise(0.0, 10.0, rate), rate) }
 
 // Repeats a sound for some steps, at a level in dB.
 fn part(sound: [F64], level: F64, steps: Int) -> List<F64> {

@@ -1,0 +1,44 @@
+import ./signals { noise, silence, step_powers, tone, voice }
+
+const rate = 8_000
+
+// Says of each 400 ms window, from the one that ends at 1.1 s, whether it's speech.
+fn verdicts(samples: [F32]) -> List<Bool> {
+  powers = step_powers(samples, rate)
+  List.filled_by(powers.size - 10, at => is_speech(powers[at..=at + 10].reversed(), 4))
+}
+
+fn mix(a: [F32], b: [F32]) -> List<F32> { List.filled_by(a.size, i => a[i] + b[i]) }
+
+test "a voice is speech, wherever its syllables fall, and over noise that's 10 dB quieter" {
+  samples = voice(-20.0, 5.0, rate)[each(0..25) * rate / 100..][..4 * rate]
+  expect not verdicts(samples).has(false)
+  expect not verdicts(mix(samples, noise(-38.0, 4.0, rate))).has(false)
+}
+
+test "silence, room tone and hum aren't speech" {
+  expect not verdicts(silence(2.0, rate)).has(true)
+  expect not verdicts(noise(-30.0, 60.0, rate)).has(true)
+  expect not verdicts(tone(each(50.0, 60.0, 63.0, 100.0), -30.0, 3.0, rate)).has(true)
+}
+
+test "nor is room tone that's mostly bass" {
+  var samples = noise(-50.0, 60.0, rate)
+  for i in 1..samples.size { samples[i] += 0.99 * samples[i - 1] }
+  expect not verdicts(samples).has(true)
+}
+
+test "nor is a clock that ticks every second" {
+  var samples = noise(-50.0, 5.0, rate)
+  for at in each(0, 400, 799)..samples.size by rate { samples[at] = 0.5 }
+  expect not verdicts(samples).has(true)
+}
+
+test "speech is known within 0.7 s of its start, and only until its last window has passed" {
+  talk = voice(-20.0, 3.0, rate)[each(0..25) * rate / 100..][..2 * rate]
+  pause = noise(-40.0, 2.0, rate)
+  found = verdicts(pause + talk + pause)
+
+  // The voice is in the windows from 10 to 32, and the one after those has the jump at its end.
+  expect not found[..10].has(true) and not found[16..30].has(false) and not found[34..].has(true)
+}
