@@ -1,13 +1,12 @@
 # Notes
 
 ## Open questions
-- **Is a long stretch far below the rest a pause, or quiet programme?** Levels alone can't tell. The
-  spec's worry is pauses, so it's taken as a pause however long it lasts. The cost: an item with a
-  jingle far louder than all of its speech reads as the jingle, and the speech stays quiet.
-- **Is a mono item played on both speakers?** Assumed so: a `mono` channel reads as the same samples
-  in stereo would. A daemon that plays it on one speaker should call the channel `center`.
-- **Should the gain have an upper limit?** The spec gives none but the ceiling, so an item that holds
-  nothing but audible hiss is raised to the target.
+- **Is it all right that quiet speech is measured a little sooner than you asked?** You asked for it
+  under 30 s of loud parts, with ten times as long of speech. The meter's limits are 40 s and eight
+  times, since it can't time bangs and phrases exactly. Between the two, it measures the speech.
+- **Should far-off talk be a pause when the voice before it is short?** It can't be told from quiet
+  speech after a jingle, so rules 1 and 7 clash there. Rule 7 wins: 20 s of voice and ten minutes of
+  far-off talk are measured together, and the voice is turned up.
 
 ## Rules that must always hold
 1. Long pauses in an interview never get the voices turned up.
@@ -18,6 +17,11 @@
 5. No peak is missed, whether it's between samples, in any channel, or at an item's very end.
 6. A bad sample, rate, channel count or setting is refused and changes nothing. It never takes the
    daemon off the air.
+7. A short jingle or a bang never gets a long stretch of speech set aside as a pause. Loud parts of
+   30 s or less are measured along with ten times as long of speech, for loudness and range, down to
+   the floor. Any other long, quiet stretch is a pause, but for the margin in the first question.
+8. Steady background under the gate is a pause, and so are the pauses in quiet speech.
+9. An item that has a minute or more over the gate is measured by that alone.
 
 ## Other rules
 - An item's last part of 100 ms, if it's incomplete, counts for the peaks but not for the loudness or

@@ -3,8 +3,9 @@
 // A gate that hangs from the whole item's average sinks as the pauses grow, until it lets the room
 // tone in. This one works down from the loudest windows, and stops at the first level that's too
 // far below those it has taken. It never looks at what's under that, so pauses can't move it.
+// Speech that a short loud part leaves under the gate is found by quiet_speech.stet.
 
-part pauses
+part pauses, quiet_speech
 
 must only panic explicitly
 
@@ -27,21 +28,37 @@ const range_gate = 0.01
 
 fn power_of(level: F64) -> F64 { F64(10).pow(level / 10.0) }
 
-// Some windows' number and total power. The number is a float so that it can't overflow, and it's
-// exact for millions of years of audio.
-data Tally { windows: F64 = 0.0, power: F64 = 0.0 }
+// `is_tail` says that the sound which gave the window its power is over before its last step.
+pub data Window { power: F64, is_speech: Bool = false, is_tail: Bool = false }
+
+// Some windows' number and total power, and how many of them are tails. The numbers are floats so
+// that they can't overflow, and they're exact for millions of years of audio.
+data Tally { windows: F64 = 0.0, power: F64 = 0.0, tails: F64 = 0.0 }
 
 fn Tally.plus(self, other: Tally) -> Tally {
-  Tally { windows: @windows + other.windows, power: @power + other.power }
+  Tally {
+    windows: @windows + other.windows,
+    power: @power + other.power,
+    tails: @tails + other.tails,
+  }
 }
 
-// What a gate lets through: the loudest `bands` bands, and their total.
+// The average power in dB.
+fn Tally.level(self) -> F64? {
+  if @windows == 0.0 { none } else { 10.0 * (@power / @windows).log10() }
+}
+
+// What a gate lets through: the bands from where it began down to `bands`, and their total.
 data Programme { bands: Size, total: Tally }
 
-// Its size is the same however long the item is.
-pub type Histogram { bands: List<Tally> } where bands.size == band_count
+// `bands` has every window, and `speech` has those that are speech. Its size is the same however
+// long the item is.
+pub type Histogram { bands: List<Tally>, speech: List<Tally> }
+  where bands.size == band_count and speech.size == band_count
 
-pub fn Histogram.new() -> Histogram { Histogram { bands: List.filled(band_count, Tally {}) } }
+pub fn Histogram.new() -> Histogram {
+  Histogram { bands: List.filled(band_count, Tally {}), speech: List.filled(band_count, Tally {}) }
+}
 
 // Returns band_count for a power that's under the floor.
 fn band_of(power: F64) -> Size {
@@ -51,53 +68,94 @@ fn band_of(power: F64) -> Size {
   edges[1..].partition_point(bottom => bottom > power)
 }
 
-pub fn Histogram.add(edit self, power: F64) {
-  band = band_of(power)
+pub fn Histogram.add(edit self, window: Window) {
+  band = band_of(window.power)
   if band < band_count {
-    @bands[band] = @bands[band].plus(Tally { windows: 1.0, power })
+    one = Tally { windows: 1.0, power: window.power, tails: if window.is_tail { 1.0 } else { 0.0 } }
+    @bands[band] = @bands[band].plus(one)
+    if window.is_speech { @speech[band] = @speech[band].plus(one) }
   }
 }
 
-// `gate` is the fraction of the average power that a band has to reach.
-fn Histogram.programme(self, gate: F64) -> Programme {
-  claim identical(result, programme_from(@bands, gate, 0, Tally {}))
+// Works down from the band `top`. `gate` is the fraction of the average power that a band has to
+// reach.
+fn programme(bands: [Tally], gate: F64, top: Size = 0) -> Programme {
+  require bands.size == band_count, top <= band_count
+
+  claim identical(result, programme_from(bands, gate, top, Tally {}))
+  claim top <= result.bands <= band_count
 
   var total = Tally {}
-  for band, tally in @bands {
+  for band in top..band_count {
     invariant identical(
-      programme_from(@bands, gate, band, total),
-      programme_from(@bands, gate, 0, Tally {}),
+      programme_from(bands, gate, band, total),
+      programme_from(bands, gate, top, Tally {}),
     )
 
     if edges[band] < gate * total.power / max(total.windows, min_windows) {
       return Programme { bands: band, total }
     }
 
-    total = total.plus(tally)
+    total = total.plus(bands[band])
   }
 
   Programme { bands: band_count, total }
 }
 
-// Returns the programme's average power in dB, or none if no window was over the floor.
-pub fn Histogram.loudness(self) -> F64? {
-  total = @programme(loudness_gate).total
-  if total.windows == 0.0 { none } else { 10.0 * (total.power / total.windows).log10() }
+// The windows that may be measured: all those in the bands over the gate, and only speech in the
+// rest. Other sound under the gate is out of its reach, so it's always a pause.
+data Gated { over_gate: [Tally], speech: [Tally] }
+  where over_gate.size <= band_count and speech.size == band_count
+
+fn Histogram.gated(self, gate: F64) -> Gated {
+  Gated { over_gate: @bands[..programme(@bands, gate).bands], speech: @speech }
 }
 
-// Returns the dB between the programme's loudest 5% and its quietest 10%, or none if no window was
-// over the floor.
-pub fn Histogram.range(self) -> F64? {
-  windows = @programme(range_gate).total.windows
+fn Gated.at(self, band: Size) -> Tally {
+  require band < band_count
+
+  if band < @over_gate.size { @over_gate[band] } else { @speech[band] }
+}
+
+// Adds up the loudest `bands` bands.
+fn Gated.total(self, bands: Size) -> Tally {
+  require bands <= band_count
+
+  var total = Tally {}
+  for band in 0..bands { total = total.plus(@at(band)) }
+  total
+}
+
+// Adds up what's measured. `quiet_speech` is the average power of any speech that's to be measured
+// under the gate, and that has a gate of its own.
+fn Gated.measured(self, gate: F64, quiet_speech: F64?) -> Tally {
+  power = quiet_speech else return @total(@over_gate.size)
+  @total(max(@over_gate.size, band_of(gate * power)))
+}
+
+// Returns the measured windows' average power in dB, or none if no window was over the floor.
+pub fn Histogram.loudness(self) -> F64? {
+  gated = @gated(loudness_gate)
+  gated.measured(loudness_gate, gated.quiet_speech()).level()
+}
+
+// Returns the dB between the loudest 5% and the quietest 10% of the measured windows, or none if no
+// window was over the floor. The windows `for_loudness` decide whether there's quiet speech.
+pub fn Histogram.range(self, for_loudness: Histogram) -> F64? {
+  gated = @gated(range_gate)
+  windows = gated.measured(range_gate, for_loudness.gated(loudness_gate).quiet_speech()).windows
   if windows == 0.0 { return none }
-  band_db * F64(@band_at_rank(windows * 90.0 / 100.0) - @band_at_rank(windows * 5.0 / 100.0))
+
+  loud = gated.band_at_rank(windows * 5.0 / 100.0)
+  quiet = gated.band_at_rank(windows * 90.0 / 100.0)
+  band_db * F64(quiet - loud)
 }
 
 // Returns the band that's reached by counting `rank` windows from the loudest.
-fn Histogram.band_at_rank(self, rank: F64) -> Size {
+fn Gated.band_at_rank(self, rank: F64) -> Size {
   var counted = 0.0
-  for band, tally in @bands {
-    counted += tally.windows
+  for band in 0..band_count {
+    counted += @at(band).windows
     if counted >= rank { return band }
   }
 

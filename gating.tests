@@ -5,7 +5,7 @@ fn histogram_of(runs: [(F64, Int)]) -> Histogram {
   var histogram = Histogram.new()
   for (level, windows) in runs {
     power = power_of(level)
-    for _ in 0..windows { histogram.add(power) }
+    for _ in 0..windows { histogram.add(Window { power }) }
   }
 
   histogram
@@ -40,13 +40,13 @@ test "a bang doesn't turn the voices into a pause" {
   expect is_about(histogram_of([(-30.0, 6_000), (-5.0, 4)]).loudness(), -29.17, 0.01)
 }
 
-test "a long jingle far above the speech is all that's measured" {
+test "a jingle far above steady sound is all that's measured" {
   expect is_about(histogram_of([(-30.0, 6_000), (-12.0, 200)]).loudness(), -12.0, 1e-9)
 }
 
 test "the range leaves out the extremes and the pauses" {
   runs = [(-60.0, 100_000), (-38.05, 90), (-28.05, 400), (-20.05, 470), (-15.05, 40)]
-  expect is_about(histogram_of(runs).range(), 8.0, 1e-9)
+  expect is_about(histogram_of(runs).range(Histogram.new()), 8.0, 1e-9)
 }
 
 // A run of windows, in the middle of the band that's `depth` bands under full scale.
@@ -82,7 +82,7 @@ test "loudness agrees with a plain sorted list" (runs: List<Run>) {
 }
 
 test "the range agrees with a plain sorted list" (runs: List<Run>) {
-  range = histogram_of(runs.map(run => (run.level(), Int(run.windows)))).range()
+  range = histogram_of(runs.map(run => (run.level(), Int(run.windows)))).range(Histogram.new())
   levels = plain_programme(runs, 20.0)
   if levels.is_empty() {
     expect range is none

@@ -27,25 +27,30 @@ proof fn quieter_bands_are_ignored(a: [Tally], b: [Tally], gate: F64, band: Size
   }
 }
 
-// Windows that are under the gate, however many, move neither the gate nor the loudness.
-pub fn pauses_change_nothing(histogram: Histogram, pauses: [F64]) -> ProofOnly<Bool> {
-  require every power in pauses { band_of(power) >= histogram.programme(loudness_gate).bands }
+// Windows that are under the gate and aren't speech, however many, move neither the gate nor the
+// loudness.
+pub fn pauses_change_nothing(histogram: Histogram, pauses: [Window]) -> ProofOnly<Bool> {
+  require every pause in pauses {
+    not pause.is_speech and band_of(pause.power) >= programme(histogram.bands, loudness_gate).bands
+  }
 
   claim result
 
-  before = histogram.programme(loudness_gate)
+  before = programme(histogram.bands, loudness_gate)
   var longer = copy histogram
-  for power in pauses {
+  for pause in pauses {
+    invariant identical(longer.speech, histogram.speech)
     invariant every i in 0..min(band_count, before.bands) {
       identical(longer.bands[i], histogram.bands[i])
     }
 
-    longer.add(power)
+    longer.add(pause)
   }
 
   proof quieter_bands_are_ignored(histogram.bands, longer.bands, loudness_gate, 0, Tally {})
+  prove identical(longer.gated(loudness_gate), histogram.gated(loudness_gate))
   proof_only(
-    identical(longer.programme(loudness_gate), before)
+    identical(programme(longer.bands, loudness_gate), before)
       and identical(longer.loudness(), histogram.loudness())
   )
 }

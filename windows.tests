@@ -26,6 +26,35 @@ fn windows_of(steps: [F64]) -> Windows {
 
 fn decibels(steps: [F64]) -> F64 { 10.0 * (steps.sum() / F64(steps.size)).log10() }
 
+// Returns the powers of the windows, each of `size` steps, that pass a gate by their level alone.
+fn over_gate(steps: [F64], size: Size, gate_db: F64) -> List<F64> {
+  powers = List.filled_by(steps.size - size + 1, at => steps[at..at + size].sum() / F64(size))
+  var passed = List<F64>(), total = 0.0, band_top = 100.0
+  for power in powers.sorted().reversed() {
+    top = (100.0 * power.log10()).ceil() / 10.0
+    average = 10.0 * (total / F64(max(passed.size, 200))).log10()
+    if top <= -70.0 or (top < band_top and top < average - gate_db) { break }
+
+    passed.push(power)
+    (total, band_top) = (total + power, top)
+  }
+
+  passed
+}
+
+// `powers` has the loudest first.
+fn range_of(powers: [F64]) -> F64 {
+  loud = powers[(powers.size * 5).ceil_div(100) - 1]
+  quiet = powers[(powers.size * 90).ceil_div(100) - 1]
+  10.0 * (loud / quiet).log10()
+}
+
+fn reads_by_level_alone(steps: [F64]) -> Bool {
+  windows = windows_of(steps)
+  is_about(windows.loudness(), decibels(over_gate(steps, 4, 10.0)), 1e-6)
+    and is_about(windows.range(), range_of(over_gate(steps, 30, 20.0)), 0.1)
+}
+
 // An interview is three stretches of speech. Each follows a loud part of up to 10 s, is at least
 // ten times as long as that, and is followed by a pause. The first loud part is a jingle or a bang
 // at 0 dB, and the others may be shouts at any level between that and the speech.
@@ -58,12 +87,15 @@ fn Interview.steps(self) -> (List<F64>, List<F64>) {
       part(jingle(), 0.0, stretch.loud_steps)
     }
 
-    heard = loud + part(talk, level, max(10 * stretch.loud_steps, 100) + Int(stretch.more_speech))
+    // A pause is under the gate, but may be louder than the speech. Its first 0.4 s is then a loud
+    // part too, as a bang of that length would be.
+    pause_level = max(level - 15.0, -30.0) - F64(stretch.pause_depth)
+    loud_steps = stretch.loud_steps
+      + if pause_level > level { min(stretch.pause_steps, 4) } else { 0 }
+    heard = loud + part(talk, level, max(10 * loud_steps, 100) + Int(stretch.more_speech))
     item.extend(heard)
     programme.extend(heard)
 
-    // A pause is under the gate, but may be louder than the speech.
-    pause_level = max(level - 15.0, -30.0) - F64(stretch.pause_depth)
     pause = if stretch.has_hum { hum() } else { room_tone() }
     item.extend(part(pause, pause_level, stretch.pause_steps))
   }
@@ -75,13 +107,78 @@ test "an interview reads as its loud parts and speech do, without its pauses" (
   interview: Interview,
 ) {
   (item, programme) = interview.steps()
-  expect is_about(windows_of(item).loudness(), decibels(programme), 0.3)
+  if over_gate(item, 4, 10.0).size >= 600 {
+    expect reads_by_level_alone(item)
+  } else {
+    expect is_about(windows_of(item).loudness(), decibels(programme), 0.3)
+  }
 }
 
 test "an interview with no pauses has the range of all its windows" (interview: Interview) {
   (_, steps) = interview.steps()
-  levels = List.filled_by(steps.size - 29, at => decibels(steps[at..at + 30])).sorted().reversed()
-  loud = levels[(levels.size * 5).ceil_div(100) - 1]
-  quiet = levels[(levels.size * 90).ceil_div(100) - 1]
-  expect is_about(windows_of(steps).range(), loud - quiet, 0.1)
+  powers = List.filled_by(steps.size - 29, at => steps[at..at + 30].sum())
+  expect is_about(windows_of(steps).range(), range_of(powers.sorted().reversed()), 0.1)
+}
+
+// Says whether everything is measured. A second of silence comes first, since an item's first steps
+// are in fewer windows than the rest.
+fn reads_as_a_whole(steps: [F64]) -> Bool {
+  is_about(windows_of(List.filled(10, 0.0) + steps).loudness(), decibels(steps), 0.3)
+}
+
+test "just ten times as long of speech is enough, wherever the gate cuts it" {
+  steps = each(10, 100, 300)
+  (loud, talk) = (part(jingle(), -6.0, steps), speech())
+
+  // Under -64 dB, some of this speech is under the floor.
+  for depth in 40..=128 {
+    item = loud + part(talk, -F64(depth) / 2.0, 10 * steps)
+    expect reads_as_a_whole(item) or over_gate(item, 4, 10.0).size >= 600
+  }
+}
+
+test "speech is measured down to the floor, and no further" {
+  item = part(jingle(), -6.0, 10) + part(speech(), each(-68.0, -71.0), 6_000)
+  expect is_about(windows_of(item).loudness(), decibels(over_gate(item, 4, 100.0)), 0.05)
+}
+
+test "sixty bangs of half a second are 30 s, though each is in six steps and nine windows" {
+  bang = [0.05, 0.1, 0.1, 0.1, 0.1, 0.05]
+  talk = part(speech(), each(-30.0, -60.0), 49)
+  expect reads_as_a_whole(List.filled(60, talk + bang).flat_map(steps => steps))
+}
+
+test "a part is measured alone if it's 40 s long, or the speech is under eight times as long" {
+  (steps, speech_steps) = each((400, 18_000), (600, 18_000), (300, 2_350), (100, 780))
+  loud = if each(true, false) { jingle() } else { speech() }
+  pause = List.filled(10, 0.0)
+  expect reads_by_level_alone(
+    pause + part(loud, -10.0, steps) + part(speech(), -40.0, speech_steps)
+  )
+}
+
+test "bursts of noise that are under the gate, but far over the speech, are loud parts too" {
+  stretch = part(jingle(), 0.0, 10) + part(speech(), -51.0, 100)
+  burst = part(room_tone(), -30.0, 4)
+  expect reads_as_a_whole(stretch + stretch + stretch)
+  expect reads_by_level_alone(stretch + burst + stretch + burst + stretch + burst)
+}
+
+test "a minute over the gate is measured alone, even if little of it is 10 dB over the speech" {
+  loud = part(jingle(), -20.0, 250) + part(jingle(), -29.0, 360)
+  expect reads_by_level_alone(loud + part(speech(), -37.0, 18_000))
+}
+
+test "a short voice isn't turned up by hours of steady background" {
+  background = if each(true, false) { hum() } else { room_tone() }
+  answer = part(speech(), -18.0, each(20, 100, 300))
+  expect reads_by_level_alone(answer + part(background, each(-42.0, -60.0), 72_000))
+}
+
+test "background as loud as the quiet speech, and far-off talk under it, are still pauses" {
+  item = part(jingle(), -10.0, 100) + part(speech(), -35.0, 3_000)
+  pause = each(part(hum(), -35.0, 18_000), part(speech(), -60.0, 18_000))
+  (without, longer) = (windows_of(item), windows_of(item + pause))
+  expect without.loudness() is some(loudness) and is_about(longer.loudness(), loudness, 0.01)
+  expect without.range() is some(range) and is_about(longer.range(), range, 0.11)
 }
