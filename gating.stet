@@ -121,8 +121,15 @@ fn Gated.at(self, band: Size) -> Tally {
 fn Gated.total(self, bands: Size) -> Tally {
   require bands <= band_count
 
+  claim identical(result, total_of(self, bands))
+
   var total = Tally {}
-  for band in 0..bands { total = total.plus(@at(band)) }
+  for band in 0..bands {
+    invariant identical(total, total_of(self, band))
+
+    total = total.plus(@at(band))
+  }
+
   total
 }
 

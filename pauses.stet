@@ -1,4 +1,4 @@
-// The proof that pauses under the gate leave the loudness alone.
+// The proofs that pauses under the gate leave the loudness alone.
 
 part of gating
 
@@ -53,4 +53,33 @@ pub fn pauses_change_nothing(histogram: Histogram, pauses: [Window]) -> ProofOnl
     identical(programme(longer.bands, loudness_gate), before)
       and identical(longer.loudness(), histogram.loudness())
   )
+}
+
+// With a minute over the gate, no speech under it is measured, for the loudness or for the range.
+pub fn a_minute_is_measured_alone(histogram: Histogram) -> ProofOnly<Bool> {
+  require programme(histogram.bands, loudness_gate).total.windows >= 600.0
+
+  claim result
+
+  over_gate = programme(histogram.bands, loudness_gate)
+  gated = histogram.gated(loudness_gate)
+  var total = Tally {}
+  for band in 0..over_gate.bands {
+    invariant identical(total, total_of(gated, band))
+    invariant identical(programme_from(histogram.bands, loudness_gate, band, total), over_gate)
+
+    total = total.plus(histogram.bands[band])
+  }
+
+  proof_only(
+    gated.quiet_speech() is none and identical(histogram.loudness(), over_gate.total.level())
+  )
+}
+
+spec fn total_of(gated: Gated, bands: Size) -> Tally {
+  if bands == 0 or bands > band_count {
+    Tally {}
+  } else {
+    total_of(gated, bands - 1).plus(gated.at(bands - 1))
+  }
 }
