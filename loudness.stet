@@ -122,6 +122,8 @@ fn Meter.finish_step(edit self) {
 
 // Returns what the item measures if it ends here. More can still be added afterward.
 export fn Meter.reading(self) -> Reading {
+  claim never allocates
+
   heights = @heights()
   Reading {
     loudness: @windows.loudness(),
