@@ -62,8 +62,8 @@ bool find_gain(const float *samples, size_t count, double *gain_db) {
   middle of a frame. A block with a NaN, or a sample beyond ±1000, is refused whole.
 - A reading is of the audio so far, as if it ended there, so take the gain from a whole item's. It's
   plain data, which you can store and use again with another target.
-- Only `loudness_Meter_new` allocates: about 55 KB, plus 100 ms of samples. It aborts the process if
-  memory runs out, or if a speaker isn't one of the header's constants, unless you call it inside
+- Only `loudness_Meter_new` allocates: about 165 KB, plus 100 ms of samples. It aborts the process
+  if memory runs out, or if a speaker isn't one of the header's constants, unless you call it inside
   `loudness_TRY`. An hour of 48 kHz stereo takes about 3 s on one core of a recent server.
 
 ## How it measures
@@ -73,20 +73,45 @@ shelf at 1.5 kHz (Q 0.71), scaled to leave 1 kHz unchanged. The channels' powers
 weights of 1 for left, right and center, 1.41 for surrounds, 0 for low frequency, and 2 for mono,
 which is played on two speakers. A full-scale 1 kHz sine in stereo reads 0 dB.
 
-**Loudness** is the average power of the 400 ms windows that pass the gate. One ends every 100 ms.
+**Loudness** is the average power of the 400 ms windows that pass the gate, and of any quiet speech
+(below). One window ends every 100 ms.
 
 **The gate** drops windows under -70 dB, and sorts the rest into bands of 0.1 dB. It takes bands from
 the loudest down, and stops at the first that's more than 10 dB under the average of the windows
-that it has taken. What's below that is a pause, and can't move the gate however long it lasts. Until
-it has 20 s of windows, it averages as if silence made up the rest, so that a cough or a slammed door
-doesn't shut out the voices. That has three limits:
+that it has taken. What's below that can't move the gate however long it lasts, and is a pause unless
+it's quiet speech. Until the gate has 20 s of windows, it averages as if silence made up the rest.
+That has two limits:
 - Background within 10 dB of the voices counts as programme. With only 2 s of voice, that's 20 dB.
 - The windows at a pause's edges are partly empty. Each pause lowers the reading as up to 0.3 s of
   silence in the programme would, which is about 0.15 dB between answers of 8 s.
-- If 20 s of an item is more than 10 dB over all the rest, only that part is measured.
+
+**Quiet speech** is what a jingle or a bang leaves under the gate. The rule is:
+
+> If less than a minute passes the gate, the speech under it is measured too, provided that the loud
+> parts come to under 40 s, and the rest of what's then measured is at least eight times as long.
+
+The loud parts are what's more than 10 dB over that speech. Speech is sound whose level keeps jumping:
+of the last ten steps of 100 ms, four or more are over 3 dB from the step before, and one of those is
+in the window. It has a gate of its own, 10 dB under its average, and counts down to the -70 dB floor.
+Steady sound under the first gate stays a pause, even if it's as loud as the speech.
+
+So **to be measured alone**, a part has to be more than 10 dB over the rest (20 dB, if it lasts only
+2 s). If the rest is speech, the part also has to last 40 s, or over an eighth as long as the speech.
+The limits are:
+- The reading changes abruptly at those lengths. A jingle of 39 s is averaged with half an hour of
+  quiet talk, and one of 41 s is all that's measured.
+- An item with a minute over the gate is measured by that alone, whatever fills the minute. Each bang
+  fills up to 0.4 s more than its length, so 150 claps can do it.
+- Far-off talk, a beat, or a clock that ticks twice a second counts as speech. Enough of it after
+  under 40 s of voice gets that voice turned up. Deep rumble passes for speech now and then, too.
+- Smooth music, a second jingle that's under the gate, and speech that's barely over its background
+  look steady, and are left out. Speech should be 10 dB over its background to be found in full.
+- Up to 0.7 s at the start of each phrase isn't yet known to be speech. And the first 0.4 s of a
+  steady sound that breaks into speech counts as speech, or as a loud part if it's that loud.
 
 **Range** is the distance from the 10th to the 95th percentile of 3 s windows, to the nearest band.
-Its gate works the same way, but 20 dB down, so background above that widens the range.
+Its gate works the same way, but 20 dB down, so background above that widens the range. Quiet speech
+that counts for the loudness counts here too, with its own gate 20 dB down.
 
 **Peaks** are found in every channel, at 8 points per sample, by a 32-tap sinc under a Kaiser window
 (β 5.5). A tone up to 0.44 of the sample rate reads at most 0.15 dB low or 0.03 dB high. Above that,
@@ -103,8 +128,11 @@ ceiling. An item that's silent or under 400 ms is `unmeasured`, and is never tur
   and the peak is then within 0.011 dB of the ceiling. An unmeasured item is never turned up.
 - Cutting a block of valid samples in two, anywhere, leaves exactly the same meter, and so any
   chopping does.
-- Adding windows that are under the gate, however many, changes neither the gate nor the loudness.
-  Where the gate lies, and how samples become windows, are only tested.
+- Adding windows that are under the gate and aren't speech, however many, changes neither the gate
+  nor the loudness. Where the gate lies, how samples become windows, and which of those are speech,
+  are only tested.
+- With a minute over the gate, no quiet speech is found, and the loudness is the average of just what
+  passed the gate. That quiet speech is measured when it should be is only tested.
 - A block is refused exactly when it has a bad sample, and then the meter is unchanged.
 - No index or integer goes out of range. The code has one deliberate panic, in finding the range's
   percentiles, and it's only tested that nothing reaches it.
@@ -112,9 +140,11 @@ ceiling. An item that's silent or under 400 ms is `unmeasured`, and is never tur
 ## What's only tested
 
 The filter's response, the channels' weights, the range and the peaks' accuracy are tested too, and
-not proved. The gate and the peak finder are compared with plain versions. Items are measured again
-after their gain is applied. test/hosts.sh runs the C callers, with several threads, an hour-long
-pause and the largest format.
+not proved. The gate and the peak finder are compared with plain versions. Generated interviews, with
+jingles, bangs, shouts and pauses, are compared with the plain average of all but their pauses. Items
+are measured again after their gain is applied. test/hosts.sh runs the C callers, with several
+threads, long talks under a jingle or a bang, an hour-long pause and the largest format.
 
-All the test audio is synthesized: sines, seeded white noise as room tone, clicks, chords, and a
-140 Hz buzz in syllables as a voice (signals.tests and hosts/c/). No real recording has been tried.
+All the test audio is synthesized: sines, seeded white noise as room tone, hum, clicks, chords,
+and a 140 Hz buzz in syllables as a voice (signals.tests and hosts/c/). No real recording has been
+tried, so listen to the first few items whose speech is far under a jingle.
