@@ -27,8 +27,17 @@ pub type BadRequest = target | ceiling | reading
 
 // Suggests the gain that takes an item nearest to the target without passing the ceiling.
 export fn suggest_gain(reading: Reading, goal: Goal) -> Suggestion fails BadRequest {
-  claim succeeds
-    == (-70.0 <= goal.target <= 0.0 and -70.0 <= goal.ceiling <= 0.0 and is_possible(reading))
+  spec has_good_target = -70.0 <= goal.target <= 0.0
+  spec has_good_ceiling = -70.0 <= goal.ceiling <= 0.0
+  spec has_good_reading = is_level_or_none(reading.loudness)
+    and is_level_or_none(reading.peak)
+    and (reading.loudness is none or reading.peak is not none)
+
+  // Only a bad request is refused, and the refusal names a part that's bad.
+  claim succeeds == (has_good_target and has_good_ceiling and has_good_reading)
+  claim if fails :target { not has_good_target }
+  claim if fails :ceiling { not has_good_ceiling }
+  claim if fails :reading { not has_good_reading }
 
   // The peak stays under the ceiling.
   claim if succeeds and reading.peak is some(peak) { peak + result.gain <= goal.ceiling - 0.009 }
@@ -68,6 +77,9 @@ export fn suggest_gain(reading: Reading, goal: Goal) -> Suggestion fails BadRequ
   if wanted <= allowed { return Suggestion { gain: wanted, outcome: :on_target } }
   Suggestion { gain: allowed, outcome: :short_of_target(wanted - allowed) }
 }
+
+// The claims have their own limit, so that a slip in is_possible can't change them too.
+spec fn is_level_or_none(level: F64?) -> Bool { -1000.0 <= (level else 0.0) <= 1000.0 }
 
 // Nothing under -70 dB is measured, and a setting over full scale has probably lost its minus sign.
 fn is_setting(level: F64) -> Bool { -70.0 <= level <= 0.0 }

@@ -1,5 +1,5 @@
-import ./loudness { Meter }
-import ./signals { amplitude, is_about, noise, tone, voice }
+import ./loudness { Meter, Speaker }
+import ./signals { amplitude, is_about, noise, silence, tone, voice }
 
 const station = Goal { target: -23.0, ceiling: -1.0 }
 
@@ -41,9 +41,10 @@ test "bad settings and impossible readings are refused" {
   expect suggest_gain(reading_with(-30.0, none), station) fails :reading
 }
 
-fn measure(samples: [F32]) -> Reading {
-  var meter = Meter.new(8_000, [:mono])
-  meter.add(samples)
+// Every channel gets the same samples.
+fn measure(samples: [F32], layout: [Speaker] = [:mono]) -> Reading {
+  var meter = Meter.new(8_000, layout)
+  for sample in samples { meter.add(List.filled(layout.size, sample)) }
   meter.reading()
 }
 
@@ -51,6 +52,32 @@ test "the faintest and the loudest audio get a suggestion" {
   height = each(F32.from_bits(1), F32(1000))
   samples = List.filled_by(4_000, i => if i % 2 == 0 { height } else { -height })
   expect suggest_gain(measure(samples), station) succeeds
+}
+
+test "the loudest audio in the widest layout gets a suggestion" {
+  samples = List.filled_by(3_200, i => F32(if i % 2 == 0 { 1000 } else { -1000 }))
+  reading = measure(samples, List.filled(64, Speaker.mono))
+
+  // That's 60 dB, 21.1 dB for 128 speakers and 3.4 dB for the treble.
+  expect is_about(reading.loudness, 84.5, 0.1)
+  expect suggest_gain(reading, station).outcome is :on_target
+}
+
+type Layout = List<Speaker> where 1 <= it.size <= 4
+
+// These are the bits of every float from 0 to 1000.
+type HeightBits = u32 where it <= 0x447a_0000
+
+test "a meter's own reading always gets a suggestion" (
+  layout: Layout,
+  pattern: List<(HeightBits, Bool)>,
+  repeats: u8,
+  has_pause: Bool,
+) {
+  once = pattern.map(((bits, is_up)) => F32.from_bits(bits) * if is_up { 1.0 } else { -1.0 })
+  samples = List.filled(repeats, once).flat_map(each => each)
+    + silence(if has_pause { 0.4 } else { 0.0 }, 8_000)
+  expect suggest_gain(measure(samples, layout), station) succeeds
 }
 
 type Sound = speech | hiss | hidden_peaks | click

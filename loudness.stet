@@ -71,6 +71,10 @@ pub type Meter {
 
 // Begins an item. `layout` has each channel's speaker, in the order of a frame's samples.
 export fn Meter.new(sample_rate: Int, layout: [Speaker]) -> Meter fails BadFormat {
+  claim succeeds == (8_000 <= sample_rate <= 768_000 and 1 <= layout.size <= 64)
+  claim if fails :sample_rate { not 8_000 <= sample_rate <= 768_000 }
+  claim if fails :channel_count { not 1 <= layout.size <= 64 }
+
   rate = SampleRate.of(sample_rate) else fail :sample_rate
   if not 1 <= layout.size <= max_channels { fail :channel_count }
 
