@@ -8,8 +8,9 @@ spec fn after_each(meter: Meter, samples: [F32]) -> Meter? {
   after_one(try after_each(meter, samples[..samples.size - 1]), last)
 }
 
-// The result is optional only because a proof takes none for a call that doesn't return.
+// The result is none for a bad sample. A proof also takes none for a call that doesn't return.
 fn after_one(meter: Meter, sample: F32) -> Meter? {
+  if not is_audio(sample) { return none }
   var next = copy meter
   next.push(sample)
   next

@@ -1,12 +1,12 @@
 // Measures how loud a radio item is. README.md describes the method.
 
-part chopping
+part ceiling, chopping
 
 // A panic would take the daemon off the air.
 must only panic explicitly
 
-import ./gain  // This puts its exports in the C library too.
-import ./peaks { Heights, Peaks }
+import ./gain { Goal, suggest_gain }  // This puts its exports in the C library too.
+import ./peaks { Heights, Peaks, are_within, height_of }
 import ./reading { Reading }
 import ./weighting { SampleRate, Weighting }
 import ./windows { Windows, steps_per_second }
@@ -38,6 +38,7 @@ pub data BadSample { index: Size }
 // caller's blocks begin and end.
 type Channel { speaker: Speaker, step: List<F32>, weighting: Weighting, peaks: Peaks }
   where step.size > 0
+  claim are_within(@step, 1000.0)
 
 fn Channel.new(speaker: Speaker, rate: SampleRate, step_frames: Size) -> Channel {
   require step_frames > 0
@@ -52,6 +53,8 @@ fn Channel.new(speaker: Speaker, rate: SampleRate, step_frames: Size) -> Channel
 
 // Measures a full step, and returns this channel's share of its power.
 fn Channel.measure_step(edit self) -> F64 {
+  claim @peaks.found.sample == max(old @peaks.found.sample, height_of(@step))
+
   @peaks.add(@step)
   @speaker.weight * @weighting.power(@step)
 }
@@ -74,6 +77,9 @@ export fn Meter.new(sample_rate: Int, layout: [Speaker]) -> Meter fails BadForma
   claim succeeds == (8_000 <= sample_rate <= 768_000 and 1 <= layout.size <= 64)
   claim if fails :sample_rate { not 8_000 <= sample_rate <= 768_000 }
   claim if fails :channel_count { not 1 <= layout.size <= 64 }
+  claim if succeeds {
+    every index in 0..result.channels.size { result.height_in(index) == 0.0 }
+  }
 
   rate = SampleRate.of(sample_rate) else fail :sample_rate
   if not 1 <= layout.size <= max_channels { fail :channel_count }
@@ -92,6 +98,13 @@ export fn Meter.add(edit self, block: [F32]) fails BadSample {
   // Only the samples and their order matter.
   claim if succeeds { identical(after_each(old self, block), some(self)) }
 
+  // The meter remembers the highest sample.
+  claim if succeeds {
+    every limit: F32 {
+      @is_within(limit) == ((old self).is_within(limit) and are_within(block, limit))
+    }
+  }
+
   // It's safe to call from an audio thread.
   claim never allocates
   claim never frees
@@ -99,6 +112,9 @@ export fn Meter.add(edit self, block: [F32]) fails BadSample {
   if block.find_where(sample => not is_audio(sample)) is some(index) { fail BadSample { index } }
   for at, sample in block {
     invariant identical(after_each(old self, block[..at]), some(self))
+    invariant every limit: F32 {
+      @is_within(limit) == ((old self).is_within(limit) and are_within(block[..at], limit))
+    }
 
     @push(sample)
   }
@@ -107,6 +123,14 @@ export fn Meter.add(edit self, block: [F32]) fails BadSample {
 fn is_audio(sample: F32) -> Bool { F64(sample).abs() <= max_sample }
 
 inline fn Meter.push(edit self, sample: F32) {
+  proved require sample.abs() <= 1000.0
+
+  claim @channels.size == old @channels.size
+  claim @height_in(old @next_channel) == max((old self).height_in(old @next_channel), sample.abs())
+  claim every index in 0..@channels.size {
+    index == old @next_channel or @height_in(index) == (old self).height_in(index)
+  }
+
   @channels[@next_channel].step[@next_frame] = sample
   if @next_channel + 1 < @channels.size {
     @next_channel += 1
@@ -118,6 +142,11 @@ inline fn Meter.push(edit self, sample: F32) {
 }
 
 fn Meter.finish_step(edit self) {
+  claim @next_frame == 0 and @next_channel == 0 and @channels.size == old @channels.size
+  claim every index, before in old @channels {
+    @channels[index].peaks.found.sample == max(before.peaks.found.sample, height_of(before.step))
+  }
+
   var power = 0.0
   for edit channel in @channels { power += channel.measure_step() }
   @windows.add_step(power)
@@ -126,6 +155,8 @@ fn Meter.finish_step(edit self) {
 
 // Returns what the item measures if it ends here. More can still be added afterward.
 export fn Meter.reading(self) -> Reading {
+  claim is_level_of(result.peak, @heights().wave)
+  claim is_level_of(result.sample_peak, @heights().sample)
   claim never allocates
 
   heights = @heights()
@@ -139,8 +170,15 @@ export fn Meter.reading(self) -> Reading {
 
 // The samples that are still waiting in a step count too, even those of half a frame.
 fn Meter.heights(self) -> Heights {
+  claim 0.0 <= result.sample <= result.wave
+  claim every limit: F32 { (result.sample <= limit) == @is_within(limit) }
+
   var heights = Heights {}
   for index, channel in @channels {
+    invariant 0.0 <= heights.sample <= heights.wave
+    invariant every i in 0..index { @height_in(i) <= heights.sample }
+    invariant heights.sample == 0.0 or any i in 0..index { @height_in(i) == heights.sample }
+
     waiting = if index < @next_channel { @next_frame + 1 } else { @next_frame }
     heights = heights.highest(channel.peaks.ending_with(channel.step[..waiting]))
   }

@@ -68,6 +68,42 @@ test "a peak between two steps is found" {
   expect is_about(reading.peak, -3.94, 0.02) and is_about(reading.sample_peak, -6.02, 0.001)
 }
 
+test "a peak between samples is found in each of 64 channels, measured or still waiting" {
+  (channel, frames) = (each(0..64), each(2, 900))
+  var samples = List.filled(64 * frames, F32(0))
+  (samples[channel], samples[64 + channel]) = (0.5, 0.5)
+  reading = meter_of(samples, List.filled_by(64, i => Speaker.all[i % 7])).reading()
+  expect is_about(reading.peak, -3.94, 0.02) and is_about(reading.sample_peak, -6.02, 0.001)
+}
+
+type Layout = List<Speaker> where 1 <= it.size <= 10
+
+// A burst fills two frames, somewhere near the end of the first step.
+type Burst { frames_early: u8, offset: u8, height: i16 }
+
+test "the peak is the highest of the channels' own, each taken whole" (
+  layout: Layout,
+  bursts: [Burst; 3],
+  more_samples: u8,
+) {
+  var samples = List.filled(790 * layout.size + Int(more_samples), F32(0))
+  for burst in bursts {
+    at = (810 - Int(burst.frames_early)) * layout.size + Int(burst.offset)
+    samples.grow_to(at + layout.size + 1, 0.0)
+    samples[at] = F32(burst.height) / 33.0
+    samples[at + layout.size] = F32(burst.height) / 40.0
+  }
+
+  var highest = F32(0)
+  for channel in 0..layout.size {
+    var own = List<F32>()
+    for at in channel..samples.size by layout.size { own.push(samples[at]) }
+    highest = max(highest, Peaks.new().ending_with(own).wave)
+  }
+
+  expect meter_of(samples, layout).reading().peak == decibels(highest)
+}
+
 test "only digital silence has no peak" {
   expect meter_of([]).reading()
     == Reading { loudness: none, range: none, peak: none, sample_peak: none }

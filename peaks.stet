@@ -57,21 +57,62 @@ pub fn Heights.highest(self, other: Heights) -> Heights {
 }
 
 // The audio is taken to have silence before it.
-pub type Peaks { recent: [F32; history] = [0.0; history], found: Heights = Heights {} }
+pub type Peaks { recent: [F32; history] = [0.0; history], pub readonly found: Heights = Heights {} }
+  claim are_within(@recent, 1000.0)
+  claim 0.0 <= @found.sample <= @found.wave
 
-pub fn Peaks.new() -> Peaks { Peaks {} }
+// Says that no sample is NaN, or further from 0 than `limit`.
+pub spec fn are_within(samples: [F32], limit: F32) -> Bool {
+  every sample in samples { sample.abs() <= limit }
+}
+
+// How far from 0 the furthest sample is.
+pub spec fn height_of(samples: [F32]) -> F32 {
+  claim if are_within(samples, 1000.0) {
+    result >= 0.0
+      and are_within(samples, result)
+      and (result == 0.0 or any sample in samples { sample.abs() == result })
+  }
+
+  last = samples.last() else return 0.0
+  max(height_of(samples[..samples.size - 1]), last.abs())
+}
+
+pub fn Peaks.new() -> Peaks {
+  claim result.found.sample == 0.0
+
+  Peaks {}
+}
 
 pub simd fn Peaks.add(edit self, samples: [F32]) {
+  proved require are_within(samples, 1000.0)
+
+  claim @found.sample == max(old @found.sample, height_of(samples))
+  claim @found.wave >= old @found.wave
+
   var row = [F32(0); history + lanes]
   var highest_sample = [F32(0); lanes], highest_between = [F32(0); lanes]
 
-  for chunk in samples.chunks(lanes) {
+  var done: Size = 0
+  while done < samples.size {
+    invariant done == samples.size or (done < samples.size and done % lanes == 0)
+    invariant are_within(@recent, 1000.0) and are_within(row, 1000.0)
+    invariant every height in highest_between { height >= 0.0 }
+    invariant every height in highest_sample { 0.0 <= height <= height_of(samples) }
+    invariant every i in 0..done { samples[i].abs() <= highest_sample[i % lanes] }
+
+    chunk = samples[done..].first_items(lanes)
     row[..history].copy_from(@recent)
     for k, sample in chunk {
+      invariant are_within(row, 1000.0)
+      invariant every height in highest_sample { 0.0 <= height <= height_of(samples) }
+      invariant every i in 0..done + k { samples[i].abs() <= highest_sample[i % lanes] }
+
       highest_sample[k] = max(highest_sample[k], sample.abs())
       row[history + k] = if sample.abs() < negligible { 0.0 } else { sample }
     }
 
+    done += chunk.size
     @recent.copy_from(row[chunk.size..chunk.size + history])
 
     // The lanes that a short chunk doesn't fill have stale samples, and mustn't count.
@@ -79,25 +120,56 @@ pub simd fn Peaks.add(edit self, samples: [F32]) {
     mask[..chunk.size].fill(1.0)
 
     for filter in filters {
+      invariant every height in highest_between { height >= 0.0 }
+
+      prove are_within(filter, 1.0)
       var point = [F32(0); lanes]
       for tap in 0..taps {
-        for k in 0..lanes { point[k] += filter[tap] * row[tap + k] }
+        invariant every i in 0..lanes { point[i].abs() <= 1024.0 * F32(tap) }
+
+        for k in 0..lanes {
+          invariant every i in 0..k { point[i].abs() <= 1024.0 * F32(tap + 1) }
+          invariant every i in k..lanes { point[i].abs() <= 1024.0 * F32(tap) }
+
+          proof sum_stays_finite(point[k], filter[tap], row[tap + k], tap)
+          point[k] += filter[tap] * row[tap + k]
+        }
       }
 
       for k in 0..lanes {
+        invariant every height in highest_between { height >= 0.0 }
+
         highest_between[k] = max(highest_between[k], mask[k] * point[k].abs())
       }
     }
   }
 
   for k in 0..lanes {
+    invariant 0.0 <= @found.sample <= @found.wave and @found.wave >= old @found.wave
+    invariant old @found.sample <= @found.sample <= max(old @found.sample, height_of(samples))
+    invariant every i in 0..k { highest_sample[i] <= @found.sample }
+
     @found.sample = max(@found.sample, highest_sample[k])
     @found.wave = max(@found.wave, max(highest_sample[k], highest_between[k]))
   }
 }
 
+// A point that overflowed could become NaN, and then there'd be no peak.
+proof fn sum_stays_finite(sum: F32, weight: F32, sample: F32, tap: Size) {
+  require tap < taps, sum.abs() <= 1024.0 * F32(tap), weight.abs() <= 1.0, sample.abs() <= 1000.0
+
+  claim (sum + weight * sample).abs() <= 1024.0 * F32(tap + 1)
+
+  prove (weight * sample).abs() <= 1001.0
+}
+
 // Returns the peaks that the channel has if it ends after `last_samples`.
 pub fn Peaks.ending_with(self, last_samples: [F32]) -> Heights {
+  proved require are_within(last_samples, 1000.0)
+
+  claim result.sample == max(@found.sample, height_of(last_samples))
+  claim result.wave >= result.sample and result.wave >= @found.wave
+
   var peaks = copy self
   peaks.add(last_samples)
 
