@@ -1,6 +1,6 @@
 // Decides an item's gain from its reading.
 
-must only panic explicitly
+must not panic
 
 import ./reading { Reading }
 

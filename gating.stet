@@ -5,9 +5,9 @@
 // far below those it has taken. It never looks at what's under that, so pauses can't move it.
 // Speech that a short loud part leaves under the gate is found by quiet_speech.stet.
 
-part pauses, quiet_speech
+part pauses, quiet_speech, totals
 
-must only panic explicitly
+must not panic
 
 // The bands run down from +100 dB, which no accepted audio reaches, to the floor at -70 dB.
 const top_db = 100.0
@@ -55,6 +55,7 @@ data Programme { bands: Size, total: Tally }
 // long the item is.
 pub type Histogram { bands: List<Tally>, speech: List<Tally> }
   where bands.size == band_count and speech.size == band_count
+  claim are_counts(@bands) and are_counts(@speech)
 
 pub fn Histogram.new() -> Histogram {
   Histogram { bands: List.filled(band_count, Tally {}), speech: List.filled(band_count, Tally {}) }
@@ -136,6 +137,11 @@ fn Gated.total(self, bands: Size) -> Tally {
 // Adds up what's measured. `quiet_speech` is the average power of any speech that's to be measured
 // under the gate, and that has a gate of its own.
 fn Gated.measured(self, gate: F64, quiet_speech: F64?) -> Tally {
+  claim if are_counts(@over_gate) and are_counts(@speech) {
+    0.0 <= result.windows <= total_of(self, band_count).windows
+  }
+
+  proof totals_grow(self, band_count)
   power = quiet_speech else return @total(@over_gate.size)
   @total(max(@over_gate.size, band_of(gate * power)))
 }
@@ -153,15 +159,24 @@ pub fn Histogram.range(self, for_loudness: Histogram) -> F64? {
   windows = gated.measured(range_gate, for_loudness.gated(loudness_gate).quiet_speech()).windows
   if windows == 0.0 { return none }
 
-  loud = gated.band_at_rank(windows * 5.0 / 100.0)
-  quiet = gated.band_at_rank(windows * 90.0 / 100.0)
+  loud = gated.band_at_rank(0.05 * windows)
+  quiet = gated.band_at_rank(0.9 * windows)
   band_db * F64(quiet - loud)
 }
 
 // Returns the band that's reached by counting `rank` windows from the loudest.
 fn Gated.band_at_rank(self, rank: F64) -> Size {
+  proved require rank <= total_of(self, band_count).windows
+
+  // It's the first band that brings the count to the rank.
+  claim result < band_count and total_of(self, result + 1).windows >= rank
+  claim result == 0 or not (total_of(self, result).windows >= rank)
+
   var counted = 0.0
   for band in 0..band_count {
+    invariant identical(counted, total_of(self, band).windows)
+    invariant band == 0 or not (counted >= rank)
+
     counted += @at(band).windows
     if counted >= rank { return band }
   }

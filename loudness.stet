@@ -3,7 +3,7 @@
 part ceiling, chopping
 
 // A panic would take the daemon off the air.
-must only panic explicitly
+must not panic
 
 import ./gain { Goal, suggest_gain }  // This puts its exports in the C library too.
 import ./peaks { Heights, Peaks, are_within, height_of }
@@ -108,6 +108,7 @@ export fn Meter.add(edit self, block: [F32]) fails BadSample {
   // It's safe to call from an audio thread.
   claim never allocates
   claim never frees
+  claim terminates
 
   if block.find_where(sample => not is_audio(sample)) is some(index) { fail BadSample { index } }
   for at, sample in block {
@@ -158,6 +159,7 @@ export fn Meter.reading(self) -> Reading {
   claim is_level_of(result.peak, @heights().wave)
   claim is_level_of(result.sample_peak, @heights().sample)
   claim never allocates
+  claim terminates
 
   heights = @heights()
   Reading {

@@ -75,11 +75,3 @@ pub fn a_minute_is_measured_alone(histogram: Histogram) -> ProofOnly<Bool> {
     gated.quiet_speech() is none and identical(histogram.loudness(), over_gate.total.level())
   )
 }
-
-spec fn total_of(gated: Gated, bands: Size) -> Tally {
-  if bands == 0 or bands > band_count {
-    Tally {}
-  } else {
-    total_of(gated, bands - 1).plus(gated.at(bands - 1))
-  }
-}

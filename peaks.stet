@@ -1,6 +1,6 @@
 // Finds a channel's highest sample, and the highest point of the wave that its samples stand for.
 
-must only panic explicitly
+must not panic
 
 import math { pi }
 

@@ -19,6 +19,8 @@ fn Gated.quiet_speech(self) -> F64? {
   // the edge of a bang, with the talk under that, so it goes on to the floor.
   var found: F64? = none, top = @over_gate.size
   loop {
+    decreases band_count - top
+
     layer = programme(@speech, loudness_gate, top)
     if layer.total.windows == 0.0 { return found }
     power = layer.total.power / layer.total.windows

@@ -1,6 +1,6 @@
 // Tells speech from steady sound, by the way that syllables make its level jump.
 
-must only panic explicitly
+must not panic
 
 // A step jumps if it has over twice or under half the power of the one before, which is 3 dB.
 const jump_ratio = 2.0

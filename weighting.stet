@@ -1,6 +1,6 @@
 // The filter that approximates hearing: it discounts deep bass, and favors the treble by 4 dB.
 
-must only panic explicitly
+must not panic
 
 import math { tau }
 

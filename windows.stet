@@ -1,6 +1,6 @@
 // Joins an item's steps into overlapping windows, and keeps their statistics.
 
-must only panic explicitly
+must not panic
 
 import ./gating { Histogram, Window }
 import ./syllables

@@ -1,0 +1,28 @@
+// What the proofs know about adding up bands.
+
+part of gating
+
+spec fn are_counts(bands: [Tally]) -> Bool {
+  every band in bands { band.windows >= 0.0 }
+}
+
+spec fn total_of(gated: Gated, bands: Size) -> Tally {
+  if bands == 0 or bands > band_count {
+    Tally {}
+  } else {
+    total_of(gated, bands - 1).plus(gated.at(bands - 1))
+  }
+}
+
+// This is why counting through the bands always reaches a percentile.
+proof fn totals_grow(gated: Gated, bands: Size) {
+  require bands <= band_count
+
+  claim if are_counts(gated.over_gate) and are_counts(gated.speech) {
+    every fewer in 0..bands + 1 {
+      0.0 <= total_of(gated, fewer).windows <= total_of(gated, bands).windows
+    }
+  }
+
+  if bands > 0 { totals_grow(gated, bands - 1) }
+}
