@@ -1,3 +1,5 @@
+import random
+import ./plain_meter
 import ./signals { is_about, noise, step_powers, tone, voice }
 
 const rate = 8_000
@@ -181,4 +183,71 @@ test "background as loud as the quiet speech, and far-off talk under it, are sti
   (without, longer) = (windows_of(item), windows_of(item + pause))
   expect without.loudness() is some(loudness) and is_about(longer.loudness(), loudness, 0.01)
   expect without.range() is some(range) and is_about(longer.range(), range, 0.11)
+}
+
+// Speech whose every window has just the same level.
+const even_speech: List<F64> = [1.0, 0.25]
+
+test "a minute over the gate is 600 windows exactly" {
+  (steps, windows) = each((346, 599), (347, 600))
+  loud = part(jingle(), -20.03, 250) + part(jingle(), -29.03, steps)
+  item = List.filled(10, 0.0) + loud + part(even_speech, -37.03, 6_000)
+  expect over_gate(item, 4, 10.0).size == windows
+  expect if windows < 600 { reads_as_a_whole(item) } else { reads_by_level_alone(item) }
+}
+
+test "a part of 39.9 s is averaged with the speech, and so is one with eight times as long of it" {
+  (steps, speech_steps) = each((399, 18_000), (300, 2_400), (100, 800))
+  expect reads_as_a_whole(part(jingle(), -10.0, steps) + part(even_speech, -40.0, speech_steps))
+}
+
+test "quiet speech has a gate 10 dB down for the loudness, and 20 dB down for the range" {
+  (depth, range) = each((9.0, 9.0), (11.5, 11.5), (19.5, 19.5), (20.5, 0.0))
+
+  // The host talks for over 40 s, so the softer voice isn't measured for its own sake.
+  (bang, host) = (part(jingle(), 0.0, 10), part(even_speech, -40.05, 3_000))
+  item = bang + host + part(even_speech, -40.05 - depth, 1_000)
+  windows = windows_of(List.filled(10, 0.0) + item)
+  expect is_about(windows.loudness(), decibels(if depth < 10.0 { item } else { bang + host }), 0.05)
+  expect is_about(windows.range(), range, 0.01)
+}
+
+test "a 3 s window is speech if any 400 ms of it is" {
+  // Each word is followed by a gap of nearly 3 s, so most windows end in a gap.
+  gap = List.filled(24, 0.0)
+  words = List.filled(40, part(even_speech, -40.05, 6) + gap).flat_map(steps => steps)
+  item = part(jingle(), 0.0, 10) + part(even_speech, -40.05, 6_000) + words
+  expect is_about(windows_of(item).range(), 7.0, 0.01)
+}
+
+// Each step of a passage is up to `swing` dB under its level, at random, so it may be steady,
+// speech or on the border. Its length is 2^(scale / 4) steps, from a click to over three minutes.
+type Level = Int where -75 <= it <= 0
+type Swing = Int where 0 <= it <= 20
+type Scale = Int where 0 <= it <= 44
+data Passage { level: Level, swing: Swing, scale: Scale }
+type Passages = List<Passage> where it.size <= 8
+
+fn agrees_with_plain_meter(steps: [F64]) -> Bool {
+  (windows, plain) = (windows_of(steps), plain_meter.measure(steps))
+  [(windows.loudness(), plain.loudness), (windows.range(), plain.range)].all(
+    ((found, expected)) => if expected is some(level) {
+      is_about(found, level, 1e-6)
+    } else {
+      found is none
+    }
+  )
+}
+
+test "any item reads as the plain meter says" (passages: Passages, seed: u64) {
+  var rng = random.new(seed), steps = List<F64>()
+  for passage in passages {
+    // The odd fraction keeps a steady level off the very edge of a band.
+    level = F64(passage.level) + 0.013 + 0.07 * rng.float()
+    for _ in 0..F64(2).pow(F64(passage.scale) / 4.0).to_int_clamped(1, 2_048) {
+      steps.push(F64(10).pow((level - F64(passage.swing) * rng.float()) / 10.0))
+    }
+  }
+
+  expect agrees_with_plain_meter(steps)
 }

@@ -1,0 +1,96 @@
+// README.md's method, from the steps' powers on, written the slow and obvious way. It keeps every
+// window, works in dB, and shares no code and no constant with the meter.
+
+// `top` is the level at the top of the window's band.
+data Window { power: F64, top: F64, is_speech: Bool, is_tail: Bool }
+
+pub data Levels { loudness: F64?, range: F64? }
+
+pub fn measure(steps: [F64]) -> Levels {
+  short = windows_of(steps, 4)
+  speech = quiet_speech(short)
+  for_loudness = measured(short, 10.0, speech)
+  for_range = measured(windows_of(steps, 30), 20.0, speech)
+  Levels {
+    loudness: if for_loudness.is_empty() { none } else { average(for_loudness) },
+    range: if for_range.is_empty() { none } else { top_at(for_range, 5) - top_at(for_range, 90) },
+  }
+}
+
+fn band_top(level: F64) -> F64 { ((10.0 * level).floor() + 1.0) / 10.0 }
+
+fn average(windows: [Window]) -> F64 {
+  10.0 * (windows.sum(window => window.power) / F64(windows.size)).log10()
+}
+
+fn top_at(windows: [Window], percent: Int) -> F64 {
+  windows[(windows.size * percent).ceil_div(100) - 1].top
+}
+
+// Says of each step whether the 400 ms that end with it are speech.
+fn speech_in(steps: [F64]) -> List<Bool> {
+  jumps = List.filled_by(steps.size, at => {
+    before = if at == 0 { 0.0 } else { steps[at - 1] }
+    steps[at] > 2.0 * before or steps[at] < before / 2.0
+  })
+
+  List.filled_by(steps.size, at => {
+    so_far = jumps[..=at]
+    so_far.last_items(10).count(jump => jump) >= 4 and so_far.last_items(4).has(true)
+  })
+}
+
+// Returns the windows of `size` steps that are over the floor, loudest first.
+fn windows_of(steps: [F64], size: Size) -> List<Window> {
+  speech = speech_in(steps)
+  var windows = List<Window>()
+  for end in size..=steps.size {
+    power = steps[end - size..end].sum() / F64(size)
+    level = 10.0 * power.log10()
+    is_speech = speech[end - size + 3..end].has(true)
+    is_tail = steps[end - 1] < power / 10.0
+    if level >= -70.0 { windows.push(Window { power, top: band_top(level), is_speech, is_tail }) }
+  }
+
+  windows.sorted_by(window => -window.power)
+}
+
+// Returns how many of the windows pass a gate.
+fn passing(windows: [Window], gate_db: F64) -> Size {
+  var power = 0.0
+  for taken, window in windows {
+    is_new_band = taken > 0 and window.top < windows[taken - 1].top
+    if is_new_band and window.top < 10.0 * (power / F64(max(taken, 200))).log10() - gate_db {
+      return taken
+    }
+
+    power += window.power
+  }
+
+  windows.size
+}
+
+// Returns the level of the quietest speech that's to be measured under the gate.
+fn quiet_speech(windows: [Window]) -> F64? {
+  var taken = copy windows[..passing(windows, 10.0)]
+  if taken.size >= 600 { return none }
+
+  var rest = windows[taken.size..].filter(window => window.is_speech), found: F64? = none
+  while not rest.is_empty() {
+    layer = copy rest[..passing(rest, 10.0)]
+    level = average(layer)
+    loud = taken.count(window => window.top > band_top(level + 10.0) and not window.is_tail)
+    taken.extend(layer)
+    rest.remove_range(0, layer.size)
+    if loud < 400 and taken.size - loud >= 8 * loud { found = level }
+  }
+
+  found
+}
+
+fn measured(windows: [Window], gate_db: F64, speech: F64?) -> List<Window> {
+  passed = passing(windows, gate_db)
+  level = speech else return windows[..passed]
+  windows[..passed]
+    + windows[passed..].filter(window => window.is_speech and window.top > band_top(level - gate_db))
+}
