@@ -1,12 +1,22 @@
 # Notes
 
 ## Open questions
+- **Rules 1, 7 and 8 each fail on some items with under a minute over the gate. Do you want a better
+  way to tell speech?** Jumps in level are all that the meter goes by, and they mislead it both ways:
+  - About a twentieth of deep rumble or crackle passes for speech. So 10 s of voice and half an hour
+    of either gets the voice turned up by 9 or 10 dB, against rules 1 and 8.
+  - Quick talk partly looks steady, most of all over noise. So 100 s of it can be set aside after a
+    10 s jingle, against rule 7. It can take 12 times the jingle's length, and 15 or more over noise.
+
+  A stricter or a looser limit helps one and worsens the other, so the limits are as they were.
+  Mending both needs another clue, such as pitch, and some of your recordings to try it on.
 - **Is it all right that quiet speech is measured a little sooner than you asked?** You asked for it
   under 30 s of loud parts, with ten times as long of speech. The meter's limits are 40 s and eight
   times, since it can't time bangs and phrases exactly. Between the two, it measures the speech.
 - **Should far-off talk be a pause when the voice before it is short?** It can't be told from quiet
   speech after a jingle, so rules 1 and 7 clash there. Rule 7 wins: 20 s of voice and ten minutes of
-  far-off talk are measured together, and the voice is turned up.
+  far-off talk are measured together, and the voice is turned up. Breaths don't count toward the 40 s,
+  so that can happen to an answer of up to about 55 s.
 
 ## Rules that must always hold
 1. Long pauses in an interview never get the voices turned up.

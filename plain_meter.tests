@@ -49,7 +49,9 @@ fn windows_of(steps: [F64], size: Size) -> List<Window> {
     level = 10.0 * power.log10()
     is_speech = speech[end - size + 3..end].has(true)
     is_tail = steps[end - 1] < power / 10.0
-    if level >= -70.0 { windows.push(Window { power, top: band_top(level), is_speech, is_tail }) }
+    if level >= -70.0 {
+      windows.push(Window { power, top: band_top(level), is_speech, is_tail })
+    }
   }
 
   windows.sorted_by(window => -window.power)
@@ -91,6 +93,7 @@ fn quiet_speech(windows: [Window]) -> F64? {
 fn measured(windows: [Window], gate_db: F64, speech: F64?) -> List<Window> {
   passed = passing(windows, gate_db)
   level = speech else return windows[..passed]
-  windows[..passed]
-    + windows[passed..].filter(window => window.is_speech and window.top > band_top(level - gate_db))
+  windows[..passed] + windows[passed..].filter(
+    window => window.is_speech and window.top > band_top(level - gate_db)
+  )
 }

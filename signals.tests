@@ -37,6 +37,65 @@ pub fn voice(level: F64, seconds: F64, rate: Int) -> List<F32> {
   })
 }
 
+// `syllable` is the average length of one, in seconds. `hiss` is the share that have no pitch.
+pub table Talker | pitch: F64 | syllable: F64 | hiss: F64 {
+  slow_and_deep  | 95.0       | 0.33          | 0.1
+  ordinary       | 130.0      | 0.22          | 0.2
+  quick_and_high | 220.0      | 0.16          | 0.2
+  whispering     | 180.0      | 0.22          | 1.0
+}
+
+// Uneven talk, in phrases of 3 to 14 syllables with a breath after each. Every syllable has its own
+// length, pitch and stress.
+pub fn uneven_talk(talker: Talker, seconds: F64, rate: Int, seed: u64) -> List<F32> {
+  var rng = random.new(seed), samples = List<F32>()
+  while samples.size < frames(seconds, rate) {
+    for _ in 0..3 + rng.below(12) {
+      size = frames(talker.syllable * (0.5 + rng.float()), rate)
+      cycles_per_frame = talker.pitch * (0.8 + 0.4 * rng.float()) / F64(rate)
+      height = amplitude(-10.0 * rng.float())
+      is_hiss = rng.float() < talker.hiss
+      for i in 0..size {
+        wave = if is_hiss { rng.float() } else { (cycles_per_frame * F64(i)).floor_mod(1.0) }
+        through = F64(i) / F64(size)
+        samples.push(F32(height * 4.0 * through * (1.0 - through) * (2.0 * wave - 1.0)))
+      }
+    }
+
+    samples.extend(silence(0.15 + 0.5 * rng.float(), rate))
+  }
+
+  samples[..frames(seconds, rate)]
+}
+
+pub type Background = ventilation | rumble | traffic | fridge | clock | crackle
+
+// What a pause may have in it, besides white noise and hum.
+pub fn background_of(kind: Background, seconds: F64, rate: Int, seed: u64) -> List<F32> {
+  var rng = random.new(seed), samples = List<F32>()
+  var dull = 0.0, deep = 0.0, deeper = 0.0
+  for i in 0..frames(seconds, rate) {
+    time = F64(i) / F64(rate)
+    white = 2.0 * rng.float() - 1.0
+    dull += (white - dull) * tau * 200.0 / F64(rate)
+    deep += (white - deep) * tau * 30.0 / F64(rate)
+    deeper += (deep - deeper) * tau * 30.0 / F64(rate)
+    sample = match kind {
+      :ventilation => dull
+      :rumble => deeper
+      :traffic => dull * amplitude(5.0 * (tau * time / 7.0).sin())
+      :fridge => 0.3 * dull
+        + if time.floor_mod(10.0) < 6.0 { 0.2 * (tau * 100.0 * time).sin() } else { 0.0 }
+      :clock => 0.1 * dull + if i % rate < rate / 200 { white } else { 0.0 }
+      :crackle => 0.1 * dull + if rng.below(2 * rate) == 0 { 1.0 } else { 0.0 }
+    }
+
+    samples.push(F32(sample))
+  }
+
+  samples
+}
+
 pub fn interleave(channels: [List<F32>]) -> List<F32> {
   List.filled_by(
     channels.size * channels[0].size,

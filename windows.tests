@@ -1,6 +1,8 @@
 import random
 import ./plain_meter
-import ./signals { is_about, noise, step_powers, tone, voice }
+import ./signals {
+  Background, Talker, background_of, is_about, noise, step_powers, tone, uneven_talk, voice,
+}
 
 const rate = 8_000
 
@@ -250,4 +252,90 @@ test "any item reads as the plain meter says" (passages: Passages, seed: u64) {
   }
 
   expect agrees_with_plain_meter(steps)
+}
+
+fn talk_of(talker: Talker, seed: u64, seconds: F64 = 20.0) -> List<F64> {
+  step_powers(uneven_talk(talker, seconds, rate, seed), rate)
+}
+
+fn pause_of(background: Background, seed: u64, seconds: F64 = 20.0) -> List<F64> {
+  step_powers(background_of(background, seconds, rate, seed), rate)
+}
+
+fn mix(a: [F64], b: [F64]) -> List<F64> { List.filled_by(a.size, i => a[i] + b[i]) }
+
+fn loudness_of(steps: [F64]) -> F64 {
+  windows_of(List.filled(10, 0.0) + steps).loudness() else panic("the item is audible")
+}
+
+type AnswerSteps = Int where 20 <= it <= 1_200
+
+test "a long pause reads as a brief one does, whoever talks and whatever is in it" (
+  talker: Talker,
+  background: Background,
+  answer_steps: AnswerSteps,
+  depth: Depth,
+  seed: u64,
+) {
+  answer = part(talk_of(talker, seed), -10.0, answer_steps)
+  pause = part(pause_of(background, seed), -45.0 - F64(depth) / 2.0, 18_000)
+  expect agrees_with_plain_meter(answer + pause)
+
+  // The next test has what these two do to a shorter answer.
+  if background is :rumble | :crackle and answer_steps < 600 { return }
+  expect loudness_of(answer + pause) == loudness_of(answer + pause[..10])
+}
+
+// This breaks rules 1 and 8, and NOTES.md asks about it. The test keeps it from getting worse.
+test "rumble and crackle get a short voice turned up, but not until they're 100 times as long" {
+  pause = part(pause_of(each(:rumble, :crackle), 1, 200.0), -50.0, 36_000)
+  answer = part(talk_of(:ordinary, 1), -18.0, 100)
+  brief = loudness_of(answer + pause[..10])
+  expect loudness_of(answer + pause[..10_000]) == brief
+  expect loudness_of(answer + pause) < brief - 9.0
+}
+
+test "an answer's breaths don't count toward its 40 s, so it takes up to 55 s to outlast far-off talk" {
+  talk = talk_of(each(Talker.all), 1, 55.0)
+  far_off = part(talk, -50.0, 18_000)
+  expect loudness_of(part(talk, -20.0, 550) + far_off).is_near(-20.0, 0.5)
+  expect loudness_of(part(talk, -20.0, 400) + far_off) < -30.0
+}
+
+test "uneven talk is measured under a jingle, whoever talks and whatever is behind it" (
+  talker: Talker,
+  background: Background,
+  loud_steps: LoudSteps,
+  depth: Depth,
+  seed: u64,
+) {
+  // Ten times as long isn't always enough, since that includes the breaths.
+  (steps, level) = (max(15 * 3 * loud_steps, 300), -25.0 - F64(depth) / 2.0)
+  talk = part(talk_of(talker, seed), level, steps)
+  behind = part(pause_of(background, seed), level - 20.0, steps)
+  item = part(jingle(), -0.05, 3 * loud_steps) + mix(talk, behind)
+  expect agrees_with_plain_meter(item)
+
+  // Breaths are left out, and so is talk that happens to look steady, but over half is measured.
+  // Quick talk doesn't always manage that, as the next two tests show.
+  if talker is :quick_and_high { return }
+  expect decibels(item) - 0.05 <= loudness_of(item) <= decibels(item[..item.size - steps / 2])
+}
+
+test "syllables that are about as short as a step can hide half of some talk" {
+  seed: u64 = 14017433016287843159
+  talk = part(talk_of(:quick_and_high, seed), -25.0, 300)
+  behind = part(pause_of(:ventilation, seed), -45.0, 300)
+  item = part(jingle(), -0.05, 15) + mix(talk, behind)
+  expect (loudness_of(item) - decibels(item)).is_near(2.6, 0.2)
+}
+
+// Over noise this breaks rule 7, and NOTES.md asks about it. The test keeps it from getting worse.
+test "quick talk has to be 12 times as long as a jingle, breaths included, or 15 times over noise" {
+  (noise_level, too_short, enough) = each((-200.0, 900, 1_200), (-40.0, 1_000, 1_500))
+  talk = part(talk_of(:quick_and_high, u64(each(1..=3)), 150.0), -30.0, 1_500)
+  behind = part(room_tone(), noise_level, 1_500)
+  item = part(jingle(), 0.0, 100) + mix(talk, behind)
+  expect loudness_of(item[..100 + enough]) < -9.0
+  expect loudness_of(item[..100 + too_short]) > -1.0
 }
