@@ -70,6 +70,21 @@ fn band_of(power: F64) -> Size {
 }
 
 pub fn Histogram.add(edit self, window: Window) {
+  spec own = band_of(window.power)
+
+  // The window is counted once, in its own band, and again there if it's speech.
+  claim every i, before in old @bands {
+    if i == own { @bands[i].has_gained(before, window) } else { identical(@bands[i], before) }
+  }
+
+  claim every i, before in old @speech {
+    if i == own and window.is_speech {
+      @speech[i].has_gained(before, window)
+    } else {
+      identical(@speech[i], before)
+    }
+  }
+
   band = band_of(window.power)
   if band < band_count {
     one = Tally { windows: 1.0, power: window.power, tails: if window.is_tail { 1.0 } else { 0.0 } }

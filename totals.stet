@@ -6,6 +6,17 @@ spec fn are_counts(bands: [Tally]) -> Bool {
   every band in bands { band.windows >= 0.0 }
 }
 
+spec fn Tally.has_gained(self, before: Tally, window: Window) -> Bool {
+  identical(@windows, before.windows + 1.0)
+    and identical(@power, before.power + window.power)
+    and identical(@tails, before.tails + if window.is_tail { 1.0 } else { 0.0 })
+}
+
+spec fn sum_of(bands: [Tally], count: Size) -> Tally {
+  if count == 0 or count > bands.size { return Tally {} }
+  sum_of(bands, count - 1).plus(bands[count - 1])
+}
+
 spec fn total_of(gated: Gated, bands: Size) -> Tally {
   if bands == 0 or bands > band_count {
     Tally {}
