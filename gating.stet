@@ -70,20 +70,7 @@ fn band_of(power: F64) -> Size {
 }
 
 pub fn Histogram.add(edit self, window: Window) {
-  spec own = band_of(window.power)
-
-  // The window is counted once, in its own band, and again there if it's speech.
-  claim every i, before in old @bands {
-    if i == own { @bands[i].has_gained(before, window) } else { identical(@bands[i], before) }
-  }
-
-  claim every i, before in old @speech {
-    if i == own and window.is_speech {
-      @speech[i].has_gained(before, window)
-    } else {
-      identical(@speech[i], before)
-    }
-  }
+  claim @has_gained(old self, window)
 
   band = band_of(window.power)
   if band < band_count {

@@ -16,12 +16,27 @@ const min_jumps = 4
 pub fn is_speech(powers: [F64], window_steps: Size) -> Bool {
   require window_steps <= second_steps < powers.size
 
-  jumps(powers[..=window_steps]) > 0 and jumps(powers[..=second_steps]) >= min_jumps
+  claim result == (jumps_in(powers, window_steps) > 0 and jumps_in(powers, 10) >= 4)
+
+  jumps(powers, window_steps) > 0 and jumps(powers, second_steps) >= min_jumps
 }
 
-fn jumps(powers: [F64]) -> Int {
+// How many of the latest `steps` steps are over 3 dB from the one before, as README.md words it.
+pub spec fn jumps_in(powers: [F64], steps: Size) -> Int {
+  if steps == 0 or steps >= powers.size { return 0 }
+  (after, before) = (powers[steps - 1], powers[steps])
+  jumps_in(powers, steps - 1) + if max(before, after) > 2.0 * min(before, after) { 1 } else { 0 }
+}
+
+fn jumps(powers: [F64], steps: Size) -> Int {
+  require steps < powers.size
+
+  claim result == jumps_in(powers, steps)
+
   var count = 0
-  for i in 1..powers.size {
+  for i in 1..steps + 1 {
+    invariant count == jumps_in(powers, i - 1)
+
     if max(powers[i], powers[i - 1]) > jump_ratio * min(powers[i], powers[i - 1]) { count += 1 }
   }
 

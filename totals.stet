@@ -6,6 +6,24 @@ spec fn are_counts(bands: [Tally]) -> Bool {
   every band in bands { band.windows >= 0.0 }
 }
 
+// Says that a window has been counted once, in its own band, and again there if it's speech.
+pub spec fn Histogram.has_gained(self, before: Histogram, window: Window) -> Bool {
+  own = band_of(window.power)
+  has_gained_in(own, @bands, before.bands, window)
+    and has_gained_in(
+      if window.is_speech { own } else { band_count },
+      @speech,
+      before.speech,
+      window,
+    )
+}
+
+spec fn has_gained_in(band: Size, bands: [Tally], before: [Tally], window: Window) -> Bool {
+  bands.size == before.size and every i, tally in bands {
+    if i == band { tally.has_gained(before[i], window) } else { identical(tally, before[i]) }
+  }
+}
+
 spec fn Tally.has_gained(self, before: Tally, window: Window) -> Bool {
   identical(@windows, before.windows + 1.0)
     and identical(@power, before.power + window.power)

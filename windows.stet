@@ -3,7 +3,7 @@
 must not panic
 
 import ./gating { Histogram, Window }
-import ./syllables
+import ./syllables { jumps_in }
 
 pub const steps_per_second = 10
 
@@ -23,20 +23,56 @@ pub type Windows {
   // The steps since a short window was speech, counted up to kept_steps.
   since_speech: Int = kept_steps,
 
+  // Whether each short window so far was speech, newest first.
+  verdicts: ProofOnly<List<Bool>> = proof_only([]),
+
   for_loudness: Histogram,
   for_range: Histogram,
 } where 0 <= known <= kept_steps
+  claim 0 <= @since_speech <= kept_steps
+  claim every age, was_speech in @verdicts { age >= @since_speech or not was_speech }
+  claim @since_speech == kept_steps or (@since_speech < @verdicts.size and @verdicts[@since_speech])
+
+// The latest 400 ms, as README.md describes them.
+spec fn Windows.short(self) -> Window {
+  power = @powers[..4].sum() / 4.0
+  is_speech = jumps_in(@powers, 4) > 0 and jumps_in(@powers, 10) >= 4
+  Window { power, is_speech, is_tail: @powers[0] < 0.1 * power }
+}
+
+// The latest 3 s, which hold 27 short windows.
+spec fn Windows.long(self) -> Window {
+  is_speech = any age, was_speech in @verdicts { age < 27 and was_speech }
+  Window { power: @powers[..30].sum() / 30.0, is_speech }
+}
 
 pub fn Windows.new() -> Windows {
   Windows { for_loudness: Histogram.new(), for_range: Histogram.new() }
 }
 
 pub fn Windows.add_step(edit self, power: F64) {
+  claim identical(@powers[0], power) and identical(@powers[1..], (old @powers)[..29])
+  claim @known == min(old @known + 1, 30) and @verdicts == [@short().is_speech] + old @verdicts
+
+  // Every whole window is counted, and nothing else is.
+  claim if @known >= 4 {
+    @for_loudness.has_gained(old @for_loudness, @short())
+  } else {
+    identical(@for_loudness, old @for_loudness)
+  }
+
+  claim if @known >= 30 {
+    @for_range.has_gained(old @for_range, @long())
+  } else {
+    identical(@for_range, old @for_range)
+  }
+
   for i in reverse 1..kept_steps { @powers[i] = @powers[i - 1] }
   @powers[0] = power
   if @known < kept_steps { @known += 1 }
 
   is_speech = syllables.is_speech(@powers, loudness_steps)
+  @verdicts = proof_only([is_speech] + @verdicts)
   if is_speech { @since_speech = 0 } else if @since_speech < kept_steps { @since_speech += 1 }
 
   if @known >= loudness_steps {
