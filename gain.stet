@@ -42,6 +42,11 @@ export fn suggest_gain(reading: Reading, goal: Goal) -> Suggestion fails BadRequ
   // The peak stays under the ceiling.
   claim if succeeds and reading.peak is some(peak) { peak + result.gain <= goal.ceiling - 0.009 }
 
+  // The item never ends up over the target.
+  claim if succeeds and reading.loudness is some(loudness) {
+    loudness + result.gain <= goal.target + 1e-9
+  }
+
   // The item reaches the target, or else the engineer is told how far short it is, and the peak
   // leaves no room for more.
   claim if succeeds and reading.loudness is some(loudness) {

@@ -1,11 +1,12 @@
 // Measures how loud a radio item is. README.md describes the method.
 
-part ceiling, chopping
+part ceiling, chopping, long_pause
 
 // A panic would take the daemon off the air.
 must not panic
 
 import ./gain { Goal, suggest_gain }  // This puts its exports in the C library too.
+import ./gating { pausing_keeps_the_loudness }
 import ./peaks { Heights, Peaks, are_within, height_of }
 import ./reading { Reading }
 import ./weighting { SampleRate, Weighting }
@@ -126,6 +127,7 @@ fn is_audio(sample: F32) -> Bool { F64(sample).abs() <= max_sample }
 inline fn Meter.push(edit self, sample: F32) {
   proved require sample.abs() <= 1000.0
 
+  claim @windows.continues_any_pause(old @windows)
   claim @channels.size == old @channels.size
   claim @height_in(old @next_channel) == max((old self).height_in(old @next_channel), sample.abs())
   claim every index in 0..@channels.size {
@@ -143,6 +145,7 @@ inline fn Meter.push(edit self, sample: F32) {
 }
 
 fn Meter.finish_step(edit self) {
+  claim @windows.continues_any_pause(old @windows)
   claim @next_frame == 0 and @next_channel == 0 and @channels.size == old @channels.size
   claim every index, before in old @channels {
     @channels[index].peaks.found.sample == max(before.peaks.found.sample, height_of(before.step))

@@ -67,6 +67,57 @@ proof fn quieter_bands_are_ignored(a: [Tally], b: [Tally], gate: F64, band: Size
   }
 }
 
+// Says that a power is under the floor, or under a level that's far under all the louder windows.
+pub spec fn Histogram.is_quiet(self, power: F64) -> Bool {
+  any band in 0..band_count + 1 {
+    power < edges[band] and (band == band_count or is_far_under(edges[band], @bands, band))
+  }
+}
+
+proof fn edges_fall(top: Size) {
+  require top <= band_count
+  decreases band_count - top
+
+  claim every band in top..band_count + 1 { edges[band] <= edges[top] }
+
+  if top < band_count {
+    edges_fall(top + 1)
+    prove edges[top + 1] <= edges[top]
+  }
+}
+
+// Says that no speech has been added since `start`, and nothing over its gate.
+pub spec fn Histogram.has_only_paused_since(self, start: Histogram) -> Bool {
+  gate = programme_from(start.bands, loudness_gate, 0, Tally {})
+  identical(@speech, start.speech)
+    and every i in 0..min(band_count, gate.bands) { identical(@bands[i], start.bands[i]) }
+}
+
+pub proof fn a_quiet_window_is_a_pause(before: Histogram, after: Histogram, window: Window) {
+  require after.has_gained(before, window)
+
+  claim every start: Histogram {
+    if before.has_only_paused_since(start)
+        and start.is_quiet(window.power)
+        and not window.is_speech {
+      after.has_only_paused_since(start)
+    }
+  } by {
+    gate_stops_from(start.bands, 0)
+    edges_fall(min(band_of(window.power) + 1, band_count))
+    prove band_of(window.power) >= programme_from(start.bands, loudness_gate, 0, Tally {}).bands
+  }
+}
+
+pub proof fn pausing_keeps_the_loudness(start: Histogram, longer: Histogram) {
+  require longer.has_only_paused_since(start)
+
+  claim identical(longer.loudness(), start.loudness())
+
+  quieter_bands_are_ignored(start.bands, longer.bands, loudness_gate, 0, Tally {})
+  prove identical(longer.gated(loudness_gate), start.gated(loudness_gate))
+}
+
 // Windows that are under the gate and aren't speech, however many, move neither the gate nor the
 // loudness.
 pub fn pauses_change_nothing(histogram: Histogram, pauses: [Window]) -> ProofOnly<Bool> {
@@ -88,7 +139,7 @@ pub fn pauses_change_nothing(histogram: Histogram, pauses: [Window]) -> ProofOnl
   }
 
   proof quieter_bands_are_ignored(histogram.bands, longer.bands, loudness_gate, 0, Tally {})
-  prove identical(longer.gated(loudness_gate), histogram.gated(loudness_gate))
+  proof pausing_keeps_the_loudness(histogram, longer)
   proof_only(
     identical(programme(longer.bands, loudness_gate), before)
       and identical(longer.loudness(), histogram.loudness())

@@ -2,7 +2,7 @@
 
 must not panic
 
-import ./gating { Histogram, Window }
+import ./gating { Histogram, Window, a_quiet_window_is_a_pause }
 import ./syllables { jumps_in }
 
 pub const steps_per_second = 10
@@ -26,7 +26,7 @@ pub type Windows {
   // Whether each short window so far was speech, newest first.
   verdicts: ProofOnly<List<Bool>> = proof_only([]),
 
-  for_loudness: Histogram,
+  pub readonly for_loudness: Histogram,
   for_range: Histogram,
 } where 0 <= known <= kept_steps
   claim 0 <= @since_speech <= kept_steps
@@ -44,6 +44,19 @@ spec fn Windows.short(self) -> Window {
 spec fn Windows.long(self) -> Window {
   is_speech = any age, was_speech in @verdicts { age < 27 and was_speech }
   Window { power: @powers[..30].sum() / 30.0, is_speech }
+}
+
+// Says that the latest 400 ms aren't speech, and are quiet beside what was heard up to `start`.
+pub spec fn Windows.is_pausing(self, start: Histogram) -> Bool {
+  not @short().is_speech and start.is_quiet(@short().power)
+}
+
+pub spec fn Windows.continues_any_pause(self, before: Windows) -> Bool {
+  every start: Histogram {
+    if before.for_loudness.has_only_paused_since(start) and @is_pausing(start) {
+      @for_loudness.has_only_paused_since(start)
+    }
+  }
 }
 
 pub fn Windows.new() -> Windows {
@@ -65,6 +78,12 @@ pub fn Windows.add_step(edit self, power: F64) {
     @for_range.has_gained(old @for_range, @long())
   } else {
     identical(@for_range, old @for_range)
+  }
+
+  claim @continues_any_pause(old self) by {
+    if @known >= 4 {
+      a_quiet_window_is_a_pause(old @for_loudness, @for_loudness, @short())
+    }
   }
 
   for i in reverse 1..kept_steps { @powers[i] = @powers[i - 1] }
