@@ -95,6 +95,9 @@ export fn Meter.new(sample_rate: Int, layout: [Speaker]) -> Meter fails BadForma
 export fn Meter.add(edit self, block: [F32]) fails BadSample {
   claim succeeds == block.all(sample => F64(sample).abs() <= 1000.0)
   claim if fails { identical(self, old self) }
+  claim if fails BadSample { index } {
+    block.find_where(sample => not (F64(sample).abs() <= 1000.0)) == index
+  }
 
   // Only the samples and their order matter.
   claim if succeeds { identical(after_each(old self, block), some(self)) }

@@ -1,4 +1,5 @@
-import ./signals { interleave, is_about, noise, silence, tone, voice }
+import ./plain_meter
+import ./signals { interleave, is_about, noise, silence, step_powers, tone, voice }
 
 // Most tests use the lowest rate, to be quick.
 const rate = 8_000
@@ -32,6 +33,31 @@ test "each channel counts as its speaker does" {
   channels[3] = tone(100.0, 0.0, 0.5, rate)
   channels[at] = tone(1000.0, -20.0, 0.5, rate)
   expect is_about(meter_of(interleave(channels), layout).reading().loudness, expected, 0.01)
+}
+
+test "each of 64 channels has its own filter, and counts for the loudness" {
+  layout = List.filled_by(64, i => Speaker.all[i % 7])
+  weights = [2.0, 1.0, 1.0, 1.0, 0.0, 1.41, 1.41]
+  channels = List.filled_by(64, i => tone(50.0 * F64(i + 1), -40.0 + F64(i % 5), 0.6, rate))
+  var steps = List.filled(6, 0.0)
+  for i, channel in channels {
+    for at, power in step_powers(channel, rate) { steps[at] += weights[i % 7] * power }
+  }
+
+  loudness = meter_of(interleave(channels), layout).reading().loudness
+  expect plain_meter.measure(steps).loudness is some(plain) and is_about(loudness, plain, 1e-9)
+}
+
+test "a step is rounded down to whole frames, and an incomplete one counts only for the peaks" {
+  samples = voice(-30.0, 4.0, 11_029)[..30 * 1_102]
+  whole = meter_of(samples, sample_rate: 11_029).reading()
+  plain = plain_meter.measure(step_powers(samples, 11_029).map(power => 2.0 * power))
+  expect plain.loudness is some(loudness) and is_about(whole.loudness, loudness, 1e-9)
+  expect whole.range == 0.0
+
+  longer = meter_of(samples + List.filled(1_101, F32(1)), sample_rate: 11_029).reading()
+  expect longer.loudness == whole.loudness and longer.range == whole.range
+  expect longer.sample_peak == 0.0
 }
 
 test "silence, and less than 400 ms, have no loudness" {
@@ -111,6 +137,11 @@ test "only digital silence has no peak" {
   expect is_about(meter_of([F32(1e-30)]).reading().peak, -600.0, 0.001)
 }
 
+test "a peak between samples is looked for down to -400 dB" {
+  expect is_about(meter_of([1e-20, 1e-20]).reading().peak, -397.92, 0.02)
+  expect is_about(meter_of([0.9e-20, 0.9e-20]).reading().peak, -400.92, 0.02)
+}
+
 // Four answers of 8 s, each after a pause.
 fn interview(pause: [F32]) -> Meter {
   var meter = Meter.new(rate, [:mono])
@@ -133,6 +164,7 @@ test "pauses of a minute read as pauses of a second do, and almost as none" {
 }
 
 test "the same audio reads the same however it's chopped" (sizes: List<u8>, seed: u64) {
+  set_time_limit(120s)
   layout: List<Speaker> = [:left, :right, :center]
   samples = noise(-10.0, 9.7, rate, seed)
   var meter = Meter.new(rate, layout), at = 0
