@@ -34,6 +34,19 @@ test "a peak between the first two samples or the last two is found" {
   expect decibels(heights_of(gap + pair).wave).is_near(-3.94, 0.02)
 }
 
+// These heights come from README.md's formula for the filter, and not from the code.
+test "each of the seven points between two samples has its right height" {
+  (other, height) = each((0.35, 1.02271), (0.6, 1.07885), (0.8, 1.15814), (1.0, 1.27015))
+  pair: List<F32> = [1.0, F32(other)]
+  expect F64(heights_of(each(pair, pair.reversed())).wave).is_near(height, 1e-5)
+}
+
+// So does this one, which half of the taps add to.
+test "a tone at half the sample rate overshoots where it stops" {
+  samples = List.filled_by(40, i => F32(if i % 2 == 0 { 1 } else { -1 }))
+  expect F64(heights_of(samples).wave).is_near(1.39665, 1e-5)
+}
+
 // Works out every point, one at a time.
 fn plain_heights(samples: [F32]) -> Heights {
   quiet = List.filled(31, F32(0))

@@ -214,6 +214,12 @@ test "quiet speech has a gate 10 dB down for the loudness, and 20 dB down for th
   expect is_about(windows.range(), range, 0.01)
 }
 
+test "what passes the range's own gate still counts if it's far under the quiet speech" {
+  talk = part(jingle(), -5.03, 10) + part(even_speech, -32.03, 3_000)
+  item = talk + part(hum(), -45.03, 36_000) + part(hum(), -55.03, 9_000)
+  expect is_about(windows_of(item).range(), 23.0, 0.01)
+}
+
 test "a 3 s window is speech if any 400 ms of it is" {
   // Each word is followed by a gap of nearly 3 s, so most windows end in a gap.
   gap = List.filled(24, 0.0)
