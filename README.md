@@ -103,9 +103,15 @@ The limits are:
 - An item with a minute over the gate is measured by that alone, whatever fills the minute. Each bang
   fills up to 0.4 s more than its length, so 150 claps can do it.
 - Far-off talk, a beat, or a clock that ticks twice a second counts as speech. Enough of it after
-  under 40 s of voice gets that voice turned up. Deep rumble passes for speech now and then, too.
+  under 40 s of voice gets that voice turned up. Breaths don't count toward the 40 s, so that voice
+  can run to about 55 s.
+- About a twentieth of deep rumble or crackle passes for speech too. In the tests, a pause of either
+  that's 100 times as long as a 10 s voice changes nothing, but an hour gets it turned up by over 9 dB.
 - Smooth music, a second jingle that's under the gate, and speech that's barely over its background
-  look steady, and are left out. Speech should be 10 dB over its background to be found in full.
+  look steady, and are left out.
+- So do parts of uneven talk, most of all when it's quick or has noise behind it. The tests' quickest
+  talker needs 12 times a 10 s jingle's length, and 15 times over noise that's 10 dB down. Talk of only
+  a few seconds can need more. Missed talk makes the jingle count for more, by up to about 3 dB.
 - Up to 0.7 s at the start of each phrase isn't yet known to be speech. And the first 0.4 s of a
   steady sound that breaks into speech counts as speech, or as a loud part if it's that loud.
 
@@ -122,29 +128,58 @@ ceiling. An item that's silent or under 400 ms is `unmeasured`, and is never tur
 
 ## What's proved
 
-- The suggested gain never takes the reading's peak over the ceiling. Finding that peak is only
-  tested.
+**The ceiling and the target** (gain.stet, ceiling.stet)
+- The suggested gain never takes the reading's peak over the ceiling.
+- In every format, the sample peak is the level of the item's highest sample, in any channel and up
+  to its very last one. The peak is the level of a height that's at least as great. How far the wave
+  rises between samples is only tested, and so is the `log10` that turns a height into dB.
 - The gain takes the reading's loudness to the target, or else you're told how far short it falls,
   and the peak is then within 0.011 dB of the ceiling. An unmeasured item is never turned up.
+
+**Chopping** (chopping.stet)
 - Cutting a block of valid samples in two, anywhere, leaves exactly the same meter, and so any
   chopping does.
-- Adding windows that are under the gate and aren't speech, however many, changes neither the gate
-  nor the loudness. Where the gate lies, how samples become windows, and which of those are speech,
-  are only tested.
+
+**Pauses** (pauses.stet, long_pause.stet)
+- The loudness gate stops at the first band that's more than 10 dB under the average of the louder
+  windows, with silence making those up to 20 s.
+- Once a meter is in a pause, its loudness stays exactly the same for as long as that goes on, and the
+  gain never takes that loudness over the target. A pause here is any audio whose windows are all
+  under that gate and aren't speech, by the rule of jumps. A pause's edges, its effect on the range,
+  and which sounds make those jumps are only tested, and some background does make them (see above).
+
+**Quiet speech** (windows.stet, quiet_speech.stet, pauses.stet)
+- Each step's 400 ms and 3 s windows are counted once, with their average power, and as speech
+  exactly when the rule of jumps says so. A 3 s window is speech if any 400 ms window in it is. How
+  samples become the steps' powers is only tested.
 - With a minute over the gate, no quiet speech is found, and the loudness is the average of just what
-  passed the gate. That quiet speech is measured when it should be is only tested.
-- A block is refused exactly when it has a bad sample, and then the meter is unchanged.
-- No index or integer goes out of range. The code has one deliberate panic, in finding the range's
-  percentiles, and it's only tested that nothing reaches it.
+  passed the gate.
+- With less, quiet speech is found only within the limits of 40 s and eight times, and some is always
+  found if the loudest speech under the gate is within them. Finding speech under that, and adding
+  what's found to the loudness and the range, are only tested.
+
+**Refusals and crashes** (loudness.stet, gain.stet)
+- A format is refused exactly when its rate or its number of channels is out of range.
+- A block is refused exactly when it has a bad sample. You're told the first, and the meter is
+  unchanged.
+- A gain is refused exactly when a setting is out of range, or the reading has a loudness or a peak
+  that's NaN or beyond ±1000 dB, or a loudness but no peak. That a meter's own reading is never like
+  that is only tested.
+- The library's code never panics, and no index or integer goes out of range. That leaves out the two
+  aborts of `loudness_Meter_new`, above. Adding a block and taking a reading always finish, and never
+  allocate.
 
 ## What's only tested
 
 The filter's response, the channels' weights, the range and the peaks' accuracy are tested too, and
-not proved. The gate and the peak finder are compared with plain versions. Generated interviews, with
-jingles, bangs, shouts and pauses, are compared with the plain average of all but their pauses. Items
-are measured again after their gain is applied. test/hosts.sh runs the C callers, with several
-threads, long talks under a jingle or a bang, an hour-long pause and the largest format.
+not proved. The peak finder is compared with a plain version, and so is the whole method from the
+steps' powers to the loudness and the range (plain_meter.tests). Generated interviews, with jingles,
+bangs, shouts and pauses, are compared with the plain average of all but their pauses. Items are
+measured again after their gain is applied. test/hosts.sh runs the C callers, with several threads,
+long talks under a jingle or a bang, an hour-long pause and the largest format.
 
-All the test audio is synthesized: sines, seeded white noise as room tone, hum, clicks, chords,
-and a 140 Hz buzz in syllables as a voice (signals.tests and hosts/c/). No real recording has been
-tried, so listen to the first few items whose speech is far under a jingle.
+All the test audio is synthesized (signals.tests and hosts/c/). It has sines, clicks and chords. The
+voices are a 140 Hz buzz in even syllables, and four talkers whose phrases and syllables vary at
+random. The pauses have white noise, hum, ventilation, rumble, traffic, a fridge, a clock or crackle.
+No real recording has been tried, so listen to the first few items whose speech is far under a
+jingle, or that have under a minute of voice and a long pause.
