@@ -23,15 +23,10 @@ pub type Windows {
   // The steps since a short window was speech, counted up to kept_steps.
   since_speech: Int = kept_steps,
 
-  // Whether each short window so far was speech, newest first.
-  verdicts: ProofOnly<List<Bool>> = proof_only([]),
-
   pub readonly for_loudness: Histogram,
   for_range: Histogram,
 } where 0 <= known <= kept_steps
   claim 0 <= @since_speech <= kept_steps
-  claim every age, was_speech in @verdicts { age >= @since_speech or not was_speech }
-  claim @since_speech == kept_steps or (@since_speech < @verdicts.size and @verdicts[@since_speech])
 
 // The latest 400 ms, as README.md describes them.
 spec fn Windows.short(self) -> Window {
@@ -42,8 +37,7 @@ spec fn Windows.short(self) -> Window {
 
 // The latest 3 s, which hold 27 short windows.
 spec fn Windows.long(self) -> Window {
-  is_speech = any age, was_speech in @verdicts { age < 27 and was_speech }
-  Window { power: @powers[..30].sum() / 30.0, is_speech }
+  Window { power: @powers[..30].sum() / 30.0, is_speech: @since_speech < 27 }
 }
 
 // Says that the latest 400 ms aren't speech, and are quiet beside what was heard up to `start`.
@@ -60,12 +54,15 @@ pub spec fn Windows.continues_any_pause(self, before: Windows) -> Bool {
 }
 
 pub fn Windows.new() -> Windows {
+  claim result.known == 0 and result.since_speech == 30
+
   Windows { for_loudness: Histogram.new(), for_range: Histogram.new() }
 }
 
 pub fn Windows.add_step(edit self, power: F64) {
   claim identical(@powers[0], power) and identical(@powers[1..], (old @powers)[..29])
-  claim @known == min(old @known + 1, 30) and @verdicts == [@short().is_speech] + old @verdicts
+  claim @known == min(old @known + 1, 30)
+  claim @since_speech == if @short().is_speech { 0 } else { min(old @since_speech + 1, 30) }
 
   // Every whole window is counted, and nothing else is.
   claim if @known >= 4 {
@@ -91,7 +88,6 @@ pub fn Windows.add_step(edit self, power: F64) {
   if @known < kept_steps { @known += 1 }
 
   is_speech = syllables.is_speech(@powers, loudness_steps)
-  @verdicts = proof_only([is_speech] + @verdicts)
   if is_speech { @since_speech = 0 } else if @since_speech < kept_steps { @since_speech += 1 }
 
   if @known >= loudness_steps {

@@ -301,7 +301,7 @@ test "rumble and crackle get a short voice turned up, but not until they're 100 
   expect loudness_of(answer + pause) < brief - 9.0
 }
 
-test "an answer's breaths don't count toward its 40 s, so it takes up to 55 s to outlast far-off talk" {
+test "breaths don't count toward the 40 s, so an answer needs up to 55 s to outlast far-off talk" {
   talk = talk_of(each(Talker.all), 1, 55.0)
   far_off = part(talk, -50.0, 18_000)
   expect loudness_of(part(talk, -20.0, 550) + far_off).is_near(-20.0, 0.5)
