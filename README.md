@@ -156,7 +156,8 @@ ceiling. An item that's silent or under 400 ms is `unmeasured`, and is never tur
   passed the gate.
 - With less, quiet speech is found only within the limits of 40 s and eight times, and some is always
   found if the loudest speech under the gate is within them. Finding speech under that, and adding
-  what's found to the loudness and the range, are only tested.
+  what's found to the loudness and the range, are only tested. So is picking and adding up the bands
+  that those lengths are counted in, which the claims share with the code.
 
 **Refusals and crashes** (loudness.stet, gain.stet)
 - A format is refused exactly when its rate or its number of channels is out of range.
