@@ -187,6 +187,17 @@ test "background as loud as the quiet speech, and far-off talk under it, are sti
   expect without.range() is some(range) and is_about(longer.range(), range, 0.11)
 }
 
+test "a jingle isn't measured alone because the talk after it has a host and a softer guest" {
+  (loud, talk) = (part(jingle(), -10.0, 200), speech())
+  guest = part(talk, -42.0, 18_000)
+
+  // With no jingle, half a minute of the host is measured with the guest, and a minute is measured
+  // without.
+  (brief_host, long_host) = (part(talk, -28.0, 300), part(talk, -28.0, 600))
+  expect loudness_of(loud + brief_host + guest).is_near(decibels(loud + brief_host + guest), 0.3)
+  expect loudness_of(loud + long_host + guest).is_near(decibels(loud + long_host), 0.3)
+}
+
 // Speech whose every window has just the same level.
 const even_speech: List<F64> = [1.0, 0.25]
 
