@@ -198,6 +198,38 @@ test "a jingle isn't measured alone because the talk after it has a host and a s
   expect loudness_of(loud + long_host + guest).is_near(decibels(loud + long_host), 0.3)
 }
 
+// A show goes down in level from one part to the next. It opens with one to three parts of up to
+// 30 s, such as a jingle and a host's welcome, and then has a talk of at least 41 s. Far-off talk
+// may come last. The talk and that are ten times as long as the opening, and may be much longer.
+type BriefSteps = Int where 5 <= it <= 300
+type TalkSteps = Int where 410 <= it <= 3_000
+type Drop = Int where 14 <= it <= 17
+type Opening = List<(BriefSteps, Drop)> where 1 <= it.size <= 3
+
+data Show { opening: Opening, has_beat: Bool, talk_steps: TalkSteps, far_off_steps: PauseSteps }
+
+test "a brief part never hides the talk under it, however many levels a show has" (
+  show: Show,
+  late: Lateness,
+) {
+  var heard = List<F64>(), level = 12.0  // This leaves room over the floor for every part.
+  for index, (steps, drop) in show.opening {
+    heard.extend(
+      part(if index > 0 or show.has_beat { speech(late) } else { jingle() }, level, steps)
+    )
+    level -= F64(drop)
+  }
+
+  far_off_steps = max(10 * heard.size - show.talk_steps, show.far_off_steps)
+  heard.extend(part(speech(late), level, show.talk_steps))
+  item = List.filled(10, 0.0) + heard + part(speech(late), level - 25.0, far_off_steps)
+  if over_gate(item, 4, 10.0).size >= 600 {
+    expect reads_by_level_alone(item)
+  } else {
+    expect is_about(windows_of(item).loudness(), decibels(heard), 0.3)
+  }
+}
+
 // Speech whose every window has just the same level.
 const even_speech: List<F64> = [1.0, 0.25]
 
