@@ -16,7 +16,10 @@
 - **Should far-off talk be a pause when the voice before it is short?** It can't be told from quiet
   speech after a jingle, so rules 1 and 7 clash there. Rule 7 wins: 20 s of voice and ten minutes of
   far-off talk are measured together, and the voice is turned up. Breaths don't count toward the 40 s,
-  so that can happen to an answer of up to about 55 s.
+  so that can happen to an answer of up to about 55 s, or 80 s if there's a louder part too.
+- **Should a soft guest be measured along with a louder host?** A guest who's more than 10 dB under
+  40 s of the host can't be told from far-off talk, and is a pause. I've taken rule 7 to mean that a
+  jingle doesn't change that. Measuring every voice after a jingle would let far-off talk in too.
 
 ## Rules that must always hold
 1. Long pauses in an interview never get the voices turned up.

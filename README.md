@@ -88,23 +88,28 @@ That has two limits:
 **Quiet speech** is what a jingle or a bang leaves under the gate. The rule is:
 
 > If less than a minute passes the gate, the speech under it is measured too, provided that the loud
-> parts come to under 40 s, and the rest of what's then measured is at least eight times as long.
+> parts come to under 40 s, and there's at least eight times as long of speech.
 
-The loud parts are what's more than 10 dB over that speech. Speech is sound whose level keeps jumping:
-of the last ten steps of 100 ms, four or more are over 3 dB from the step before, and one of those is
-in the window. It has a gate of its own, 10 dB under its average, and counts down to the -70 dB floor.
-Steady sound under the first gate stays a pause, even if it's as loud as the speech.
+The loud parts are what's more than 10 dB over that speech's average. The speech has a gate of its own,
+10 dB down, and counts down to the -70 dB floor. If there's softer speech under that gate, the rule is
+applied again without the loud parts. So a jingle doesn't change which of the voices after it are
+measured. Steady sound under the first gate stays a pause, even if it's as loud as the speech.
+
+Speech is sound whose level keeps jumping: of the last ten steps of 100 ms, four or more are over 3 dB
+from the step before, and one of those is in the window.
 
 So **to be measured alone**, a part has to be more than 10 dB over the rest (20 dB, if it lasts only
 2 s). If the rest is speech, the part also has to last 40 s, or over an eighth as long as the speech.
 The limits are:
 - The reading changes abruptly at those lengths. A jingle of 39 s is averaged with half an hour of
   quiet talk, and one of 41 s is all that's measured.
+- A guest who's more than 10 dB under 40 s of the host is a pause, with or without a jingle. Uneven
+  voices whose levels overlap count as one toward those 40 s.
 - An item with a minute over the gate is measured by that alone, whatever fills the minute. Each bang
   fills up to 0.4 s more than its length, so 150 claps can do it.
 - Far-off talk, a beat, or a clock that ticks twice a second counts as speech. Enough of it after
   under 40 s of voice gets that voice turned up. Breaths don't count toward the 40 s, so that voice
-  can run to about 55 s.
+  can run to about 55 s, or 80 s if it's under a louder part and a gate cuts it in two.
 - About a twentieth of deep rumble or crackle passes for speech too. In the tests, a pause of either
   that's 100 times as long as a 10 s voice changes nothing, but an hour gets it turned up by over 9 dB.
 - Smooth music, a second jingle that's under the gate, and speech that's barely over its background
@@ -154,9 +159,10 @@ ceiling. An item that's silent or under 400 ms is `unmeasured`, and is never tur
   samples become the steps' powers is only tested.
 - With a minute over the gate, no quiet speech is found, and the loudness is the average of just what
   passed the gate.
-- With less, quiet speech is found only within the limits of 40 s and eight times, and some is always
-  found if the loudest speech under the gate is within them. Finding speech under that, and adding
-  what's found to the loudness and the range, are only tested. So is picking and adding up the bands
+- With less, quiet speech is found only if what passed the gate is within the limits of 40 s and eight
+  times, and some is always found if the loudest speech under the gate is enough for that. Which
+  softer voices are then measured, and adding what's found to the loudness and the range, are only
+  tested. So is picking and adding up the bands
   that those lengths are counted in, which the claims share with the code.
 
 **Refusals and crashes** (loudness.stet, gain.stet)

@@ -43,9 +43,11 @@ fn Tally.plus(self, other: Tally) -> Tally {
   }
 }
 
+fn Tally.average(self) -> F64 { @power / @windows }
+
 // The average power in dB.
 fn Tally.level(self) -> F64? {
-  if @windows == 0.0 { none } else { 10.0 * (@power / @windows).log10() }
+  if @windows == 0.0 { none } else { 10.0 * @average().log10() }
 }
 
 // What a gate lets through: the bands from where it began down to `bands`, and their total.
@@ -120,15 +122,15 @@ fn Gated.at(self, band: Size) -> Tally {
   if band < @over_gate.size { @over_gate[band] } else { @speech[band] }
 }
 
-// Adds up the loudest `bands` bands.
-fn Gated.total(self, bands: Size) -> Tally {
-  require bands <= band_count
+// Adds up the bands from `top` until `bottom`.
+fn Gated.total(self, top: Size, bottom: Size) -> Tally {
+  require bottom <= band_count
 
-  claim identical(result, total_of(self, bands))
+  claim identical(result, total_of(self, top, bottom))
 
   var total = Tally {}
-  for band in 0..bands {
-    invariant identical(total, total_of(self, band))
+  for band in top..bottom {
+    invariant identical(total, total_of(self, top, band))
 
     total = total.plus(@at(band))
   }
@@ -140,12 +142,12 @@ fn Gated.total(self, bands: Size) -> Tally {
 // under the gate, and that has a gate of its own.
 fn Gated.measured(self, gate: F64, quiet_speech: F64?) -> Tally {
   claim if are_counts(@over_gate) and are_counts(@speech) {
-    0.0 <= result.windows <= total_of(self, band_count).windows
+    0.0 <= result.windows <= total_of(self, 0, band_count).windows
   }
 
   proof totals_grow(self, band_count)
-  power = quiet_speech else return @total(@over_gate.size)
-  @total(max(@over_gate.size, band_of(gate * power)))
+  power = quiet_speech else return @total(0, @over_gate.size)
+  @total(0, max(@over_gate.size, band_of(gate * power)))
 }
 
 // Returns the measured windows' average power in dB, or none if no window was over the floor.
@@ -168,15 +170,15 @@ pub fn Histogram.range(self, for_loudness: Histogram) -> F64? {
 
 // Returns the band that's reached by counting `rank` windows from the loudest.
 fn Gated.band_at_rank(self, rank: F64) -> Size {
-  proved require rank <= total_of(self, band_count).windows
+  proved require rank <= total_of(self, 0, band_count).windows
 
   // It's the first band that brings the count to the rank.
-  claim result < band_count and total_of(self, result + 1).windows >= rank
-  claim result == 0 or not (total_of(self, result).windows >= rank)
+  claim result < band_count and total_of(self, 0, result + 1).windows >= rank
+  claim result == 0 or not (total_of(self, 0, result).windows >= rank)
 
   var counted = 0.0
   for band in 0..band_count {
-    invariant identical(counted, total_of(self, band).windows)
+    invariant identical(counted, total_of(self, 0, band).windows)
     invariant band == 0 or not (counted >= rank)
 
     counted += @at(band).windows

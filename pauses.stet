@@ -156,7 +156,7 @@ pub fn a_minute_is_measured_alone(histogram: Histogram) -> ProofOnly<Bool> {
   gated = histogram.gated(loudness_gate)
   var total = Tally {}
   for band in 0..over_gate.bands {
-    invariant identical(total, total_of(gated, band))
+    invariant identical(total, total_of(gated, 0, band))
     invariant identical(programme_from(histogram.bands, loudness_gate, band, total), over_gate)
 
     total = total.plus(histogram.bands[band])

@@ -74,20 +74,38 @@ fn passing(windows: [Window], gate_db: F64) -> Size {
 
 // Returns the level of the quietest speech that's to be measured under the gate.
 fn quiet_speech(windows: [Window]) -> F64? {
-  var taken = copy windows[..passing(windows, 10.0)]
-  if taken.size >= 600 { return none }
+  var layers: List<List<Window>> = [copy windows[..passing(windows, 10.0)]]
+  if layers[0].size >= 600 { return none }
 
-  var rest = windows[taken.size..].filter(window => window.is_speech), found: F64? = none
+  var rest = windows[layers[0].size..].filter(window => window.is_speech)
   while not rest.is_empty() {
-    layer = copy rest[..passing(rest, 10.0)]
-    level = average(layer)
-    loud = taken.count(window => window.top > band_top(level + 10.0) and not window.is_tail)
-    taken.extend(layer)
-    rest.remove_range(0, layer.size)
-    if loud < 400 and taken.size - loud >= 8 * loud { found = level }
+    size = passing(rest, 10.0)
+    layers.push(copy rest[..size])
+    rest.remove_range(0, size)
+  }
+
+  var judged = copy layers[0], found: F64? = none
+  for next in 1..layers.size {
+    over_speech = brief_loud_level(judged, layers[next..]) else break
+    judged = judged.filter(window => window.top <= over_speech) + layers[next]
+    found = average(layers[next])
   }
 
   found
+}
+
+// Returns the level over which some windows are loud, if they're brief beside the speech under
+// them.
+fn brief_loud_level(windows: [Window], lower_layers: [List<Window>]) -> F64? {
+  var speech = List<Window>()
+  for layer in lower_layers {
+    speech.extend(layer)
+    over_speech = band_top(average(speech) + 10.0)
+    loud = windows.count(window => window.top > over_speech and not window.is_tail)
+    if loud < 400 and windows.size - loud + speech.size >= 8 * loud { return over_speech }
+  }
+
+  none
 }
 
 fn measured(windows: [Window], gate_db: F64, speech: F64?) -> List<Window> {

@@ -5,64 +5,101 @@ part of gating
 // An item that has a minute over the gate is measured by that alone.
 const ample_windows = 600.0
 
-// The loud parts have to be under 40 s, and at most a ninth of what's measured. The engineer asks
-// for 30 s and an eleventh. The rest is room for counting in whole steps, which lengthens each
-// bang, and for the start of each phrase, which isn't yet known to be speech.
+// The loud parts have to be under 40 s, with eight times as long of speech. The engineer asks for
+// 30 s and ten times. The rest is room for counting in whole steps, which lengthens each bang, and
+// for the start of each phrase, which isn't yet known to be speech.
 const max_loud_steps = 400.0
 const min_whole_to_loud = 9.0
 
-// README.md's rule, with its own numbers, for the speech that a gate finds from the band `top`
-// down. Returns that speech's average power if the loud parts are short enough for it to be
-// measured.
-spec fn Gated.speech_from(self, top: Size) -> F64? {
-  layer = programme_from(@speech, 0.1, top, Tally {})
-  power = layer.total.power / layer.total.windows
-  loud = total_of(self, min(top, band_of(power / 0.1)))
+// The gate starts again where it stopped, on speech alone, and so sorts what's under it into
+// layers. What passed it at first is the top layer. This has the bands from `top` until `bottom`.
+data Layer { top: Size, bottom: Size } where top <= bottom <= band_count
+
+// README.md's rule, with its own numbers. Says that a layer's loud parts are brief beside the
+// speech that's under it, as far down as the band `until`.
+spec fn Gated.is_brief_beside(self, layer: Layer, until: Size) -> Bool {
+  speech = total_of(self, layer.bottom, until)
+  end = min(layer.bottom, band_of(speech.power / speech.windows / 0.1))
+  loud = total_of(self, layer.top, end)
   steps = loud.windows - loud.tails
-  is_enough = layer.total.windows != 0.0 and total_of(self, layer.bands).windows >= 9.0 * steps
-  if steps < 400.0 and is_enough { power } else { none }
+  steps < 400.0 and total_of(self, layer.top, until).windows >= 9.0 * steps
+}
+
+spec fn Gated.speech_under(self, layer: Layer) -> Programme {
+  programme_from(@speech, 0.1, layer.bottom, Tally {})
 }
 
 // Returns the average power of the quietest speech that's to be measured under the gate, if any.
 fn Gated.quiet_speech(self) -> F64? {
-  claim if total_of(self, @over_gate.size).windows >= 600.0 { result is none }
+  spec first = Layer { top: 0, bottom: @over_gate.size }
+
+  claim if total_of(self, 0, first.bottom).windows >= 600.0 { result is none }
 
   // With under a minute over the gate, the speech just under it is enough if it meets the rule.
-  claim if total_of(self, @over_gate.size).windows < 600.0
-      and @speech_from(@over_gate.size) is not none {
+  claim if total_of(self, 0, first.bottom).windows < 600.0
+      and @speech_under(first).total.windows != 0.0
+      and @is_brief_beside(first, @speech_under(first).bands) {
     result is not none
   }
 
-  // Whatever is found meets the rule.
+  // Nothing is found unless what passed the gate meets the rule, and so does the layer that's just
+  // over what's found.
   claim result is none
-    or any top in @over_gate.size..band_count { identical(result, @speech_from(top)) }
+    or any until in first.bottom..band_count + 1 { @is_brief_beside(first, until) }
+  claim result is none or any layer: Layer {
+    speech = @speech_under(layer).total
+    identical(result, some(speech.power / speech.windows))
+      and any until in layer.bottom..band_count + 1 { @is_brief_beside(layer, until) }
+  }
 
-  if @total(@over_gate.size).windows >= ample_windows { return none }
+  if @total(0, @over_gate.size).windows >= ample_windows { return none }
 
-  // The gate starts again where it stopped, on speech alone. What it takes may be just a shout or
-  // the edge of a bang, with the talk under that, so it goes on to the floor.
-  var found: F64? = none, top = @over_gate.size
+  // Brief loud parts get the next layer measured. What's left is then judged without them, so that
+  // a jingle's length is never added to a host's.
+  var found: F64? = none, layer = Layer { top: 0, bottom: @over_gate.size }
   loop {
-    decreases band_count - top
-    invariant @over_gate.size <= top <= band_count
-    invariant top == @over_gate.size or @speech_from(@over_gate.size) is none or found is not none
-    invariant found is none
-      or any above in @over_gate.size..top { identical(found, @speech_from(above)) }
+    decreases band_count - layer.bottom
 
-    layer = programme(@speech, loudness_gate, top)
-    if layer.total.windows == 0.0 { return found }
-    power = layer.total.power / layer.total.windows
+    rest = @end_of_brief_loud_parts(layer) else return found
+    next = programme(@speech, loudness_gate, layer.bottom)
+    found = next.total.average()
+    layer = Layer { top: rest, bottom: next.bands }
+  }
+}
+
+// Returns the band where a layer's loud parts end, if they're brief beside the speech under them.
+fn Gated.end_of_brief_loud_parts(self, layer: Layer) -> Size? {
+  spec next = @speech_under(layer)
+
+  claim if next.total.windows != 0.0 and @is_brief_beside(layer, next.bands) { result is not none }
+  claim if result is some(end) {
+    end <= layer.bottom
+      and next.bands > layer.bottom
+      and any until in layer.bottom..band_count + 1 { @is_brief_beside(layer, until) }
+  }
+
+  // The next layer may be just a shout or the edge of a bang, with the talk under that, so this
+  // takes in one layer after another, down to the floor.
+  var until = layer.bottom
+  loop {
+    decreases band_count - until
+    invariant layer.bottom <= until <= band_count
+    invariant until == layer.bottom
+      or (next.bands > layer.bottom and not @is_brief_beside(layer, next.bands))
+
+    lower = programme(@speech, loudness_gate, until)
+    if lower.total.windows == 0.0 { return none }
+    until = lower.bands
 
     // The gate may have cut through the speech, so only what's 10 dB over that counts as loud.
     // Without its tails, a part has as many windows as steps.
-    loud = @total(min(top, band_of(power / loudness_gate)))
+    speech = @total(layer.bottom, until)
+    end = min(layer.bottom, band_of(speech.average() / loudness_gate))
+    loud = @total(layer.top, end)
     loud_steps = loud.windows - loud.tails
-    whole = @total(layer.bands)
+    whole = @total(layer.top, until)
     if loud_steps < max_loud_steps and whole.windows >= min_whole_to_loud * loud_steps {
-      prove identical(some(power), @speech_from(top))
-      found = power
+      return end
     }
-
-    top = layer.bands
   }
 }

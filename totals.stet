@@ -35,11 +35,11 @@ spec fn sum_of(bands: [Tally], count: Size) -> Tally {
   sum_of(bands, count - 1).plus(bands[count - 1])
 }
 
-spec fn total_of(gated: Gated, bands: Size) -> Tally {
-  if bands == 0 or bands > band_count {
+spec fn total_of(gated: Gated, top: Size, bottom: Size) -> Tally {
+  if bottom <= top or bottom > band_count {
     Tally {}
   } else {
-    total_of(gated, bands - 1).plus(gated.at(bands - 1))
+    total_of(gated, top, bottom - 1).plus(gated.at(bottom - 1))
   }
 }
 
@@ -49,7 +49,7 @@ proof fn totals_grow(gated: Gated, bands: Size) {
 
   claim if are_counts(gated.over_gate) and are_counts(gated.speech) {
     every fewer in 0..bands + 1 {
-      0.0 <= total_of(gated, fewer).windows <= total_of(gated, bands).windows
+      0.0 <= total_of(gated, 0, fewer).windows <= total_of(gated, 0, bands).windows
     }
   }
 

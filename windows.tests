@@ -161,11 +161,11 @@ test "a part is measured alone if it's 40 s long, or the speech is under eight t
   )
 }
 
-test "bursts of noise that are under the gate, but far over the speech, are loud parts too" {
+test "bursts of noise that are under the gate, but far over the speech, don't hide it either" {
   stretch = part(jingle(), 0.0, 10) + part(speech(), -51.0, 100)
   burst = part(room_tone(), -30.0, 4)
   expect reads_as_a_whole(stretch + stretch + stretch)
-  expect reads_by_level_alone(stretch + burst + stretch + burst + stretch + burst)
+  expect reads_as_a_whole(stretch + burst + stretch + burst + stretch + burst)
 }
 
 test "a minute over the gate is measured alone, even if little of it is 10 dB over the speech" {
@@ -208,26 +208,55 @@ type Opening = List<(BriefSteps, Drop)> where 1 <= it.size <= 3
 
 data Show { opening: Opening, has_beat: Bool, talk_steps: TalkSteps, far_off_steps: PauseSteps }
 
-test "a brief part never hides the talk under it, however many levels a show has" (
-  show: Show,
-  late: Lateness,
-) {
+// Returns the steps of the whole item, and of all but its far-off talk.
+fn Show.steps(self, talk: [F64]) -> (List<F64>, List<F64>) {
   var heard = List<F64>(), level = 12.0  // This leaves room over the floor for every part.
-  for index, (steps, drop) in show.opening {
-    heard.extend(
-      part(if index > 0 or show.has_beat { speech(late) } else { jingle() }, level, steps)
-    )
+  for index, (steps, drop) in @opening {
+    heard.extend(part(if index > 0 or @has_beat { talk } else { jingle() }, level, steps))
     level -= F64(drop)
   }
 
-  far_off_steps = max(10 * heard.size - show.talk_steps, show.far_off_steps)
-  heard.extend(part(speech(late), level, show.talk_steps))
-  item = List.filled(10, 0.0) + heard + part(speech(late), level - 25.0, far_off_steps)
+  far_off = part(talk, level - 25.0, max(10 * heard.size - @talk_steps, @far_off_steps))
+  heard.extend(part(talk, level, @talk_steps))
+  (List.filled(10, 0.0) + heard + far_off, heard)
+}
+
+test "a brief part never hides the talk under it, however many levels a show has" (show: Show) {
+  (item, heard) = show.steps(even_speech)
   if over_gate(item, 4, 10.0).size >= 600 {
     expect reads_by_level_alone(item)
   } else {
     expect is_about(windows_of(item).loudness(), decibels(heard), 0.3)
   }
+}
+
+test "nor over half of it, if a gate cuts through the talk" (show: Show, late: Lateness) {
+  (item, heard) = show.steps(speech(late))
+  expect agrees_with_plain_meter(item)
+
+  // A gate may join two voices into one layer, as a test below shows.
+  if show.opening[1..].sum(((steps, _)) => steps) >= 400 { return }
+  if over_gate(item, 4, 10.0).size >= 600 { return }
+
+  error = loudness_of(item) - decibels(heard)
+  is_long = show.talk_steps >= max(600, 10 * (heard.size - show.talk_steps))
+  expect error <= if is_long { 0.3 } else { 3.0 }
+
+  // A shorter talk may be cut into two brief layers, which the far-off talk then outlasts.
+  expect error >= -0.3 or show.talk_steps < 800
+}
+
+test "a talk of 55 s that a gate cuts in two is measured with the far-off talk under it" {
+  opening: Opening = [(99, 14), (269, 14), (95, 17)]
+  (item, _) = Show { opening, has_beat: false, talk_steps: 550, far_off_steps: 0 }.steps(speech())
+  expect reads_as_a_whole(item)
+}
+
+test "two voices that share a layer are measured without the talk if they come to 40 s" {
+  opening: Opening = [(11, 17), (293, 14), (155, 14)]
+  show = Show { opening, has_beat: true, talk_steps: 410, far_off_steps: 0 }
+  (item, heard) = show.steps(speech())
+  expect loudness_of(item).is_near(decibels(heard[..459]), 0.5)
 }
 
 // Speech whose every window has just the same level.
