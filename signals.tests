@@ -96,6 +96,8 @@ pub fn background_of(kind: Background, seconds: F64, rate: Int, seed: u64) -> Li
   samples
 }
 
+pub fn overlaid(a: [F32], b: [F32]) -> List<F32> { List.filled_by(a.size, i => a[i] + b[i]) }
+
 pub fn interleave(channels: [List<F32>]) -> List<F32> {
   List.filled_by(
     channels.size * channels[0].size,

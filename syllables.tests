@@ -1,4 +1,4 @@
-import ./signals { noise, silence, step_powers, tone, voice }
+import ./signals { noise, overlaid, silence, step_powers, tone, voice }
 
 const rate = 8_000
 
@@ -8,12 +8,10 @@ fn verdicts(samples: [F32]) -> List<Bool> {
   List.filled_by(powers.size - 10, at => is_speech(powers[at..=at + 10].reversed(), 4))
 }
 
-fn mix(a: [F32], b: [F32]) -> List<F32> { List.filled_by(a.size, i => a[i] + b[i]) }
-
 test "a voice is speech, wherever its syllables fall, and over noise that's 10 dB quieter" {
   samples = voice(-20.0, 5.0, rate)[each(0..25) * rate / 100..][..4 * rate]
   expect not verdicts(samples).has(false)
-  expect not verdicts(mix(samples, noise(-38.0, 4.0, rate))).has(false)
+  expect not verdicts(overlaid(samples, noise(-38.0, 4.0, rate))).has(false)
 }
 
 test "silence, room tone and hum aren't speech" {

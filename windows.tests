@@ -1,7 +1,8 @@
 import random
 import ./plain_meter
 import ./signals {
-  Background, Talker, background_of, is_about, noise, step_powers, tone, uneven_talk, voice,
+  Background, Talker, background_of, is_about, noise, overlaid, step_powers, tone, uneven_talk,
+  voice,
 }
 
 const rate = 8_000
@@ -364,13 +365,10 @@ test "a long pause reads as a brief one does, whoever talks and whatever is in i
   expect loudness_of(answer + pause) == loudness_of(answer + pause[..10])
 }
 
-// This breaks rules 1 and 8, and NOTES.md asks about it. The test keeps it from getting worse.
-test "rumble and crackle get a short voice turned up, but not until they're 100 times as long" {
+test "an hour of rumble or crackle doesn't get a short voice turned up" {
   pause = part(pause_of(each(:rumble, :crackle), 1, 200.0), -50.0, 36_000)
   answer = part(talk_of(:ordinary, 1), -18.0, 100)
-  brief = loudness_of(answer + pause[..10])
-  expect loudness_of(answer + pause[..10_000]) == brief
-  expect loudness_of(answer + pause) < brief - 9.0
+  expect loudness_of(answer + pause) == loudness_of(answer + pause[..10])
 }
 
 test "breaths don't count toward the 40 s, so an answer needs up to 55 s to outlast far-off talk" {
@@ -406,6 +404,12 @@ test "syllables that are about as short as a step can hide half of some talk" {
   behind = part(pause_of(:ventilation, seed), -45.0, 300)
   item = part(jingle(), -0.05, 15) + mix(talk, behind)
   expect (loudness_of(item) - decibels(item)).is_near(2.6, 0.2)
+}
+
+test "quick talk over a little noise is measured if it's ten times as long as a jingle" {
+  talk = uneven_talk(:quick_and_high, 100.0, rate, u64(each(1..=3)))
+  noisy = step_powers(overlaid(talk, noise(-35.0, 100.0, rate)), rate)
+  expect loudness_of(part(jingle(), 0.0, 100) + part(noisy, -30.0, 1_000)) < -9.0
 }
 
 // Over noise this breaks rule 7, and NOTES.md asks about it. The test keeps it from getting worse.

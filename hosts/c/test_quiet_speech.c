@@ -18,6 +18,18 @@ static double room_tone(double time) {
   return 2 * drand48() - 1;
 }
 
+static double rumble(double time) {
+  static double deep, deeper;
+  deep += (room_tone(time) - deep) * 2 * M_PI * 30 / RATE;
+  deeper += (deep - deeper) * 2 * M_PI * 30 / RATE;
+  return deeper;
+}
+
+static double crackle(double time) { return 0.02 * room_tone(time) + (drand48() < 2.0 / RATE); }
+
+// A noise gate has left nothing between the ticks.
+static double clock_ticks(double time) { return fmod(time, 1) < 0.005 ? room_tone(time) : 0; }
+
 static double speech(double time) {
   double syllables = fabs(sine(2, time)) * (0.7 + 0.3 * sine(0.3, time));
   return syllables * (2 * fmod(140 * time, 1) - 1);
@@ -132,6 +144,15 @@ static void test_pauses(void) {
 
   answer = MEASURE({speech, 10, -18}, {hum, 30 * MINUTE, -38});
   expect_on_target("hum", answer, -18.1, -4.9);
+
+  answer = MEASURE({speech, 10, -18}, {rumble, 30 * MINUTE, -45});
+  expect_on_target("rumble", answer, -18.1, -4.9);
+
+  answer = MEASURE({speech, 10, -18}, {crackle, 30 * MINUTE, -45});
+  expect_on_target("crackle", answer, -18.1, -4.9);
+
+  answer = MEASURE({speech, 10, -18}, {clock_ticks, 30 * MINUTE, -45});
+  expect_on_target("a clock", answer, -18.1, -4.9);
 
   answer = MEASURE({speech, 2 * MINUTE, -20}, {speech, 30 * MINUTE, -45});
   expect_on_target("far-off speech", answer, -20.0, -3.0);
