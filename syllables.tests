@@ -32,6 +32,32 @@ test "nor is a clock that ticks every second" {
   expect not verdicts(samples).has(true)
 }
 
+// Clicks of up to 5 ms come at least 100 ms apart, each at its own level in dB.
+type Gap = Int where 800 <= it <= 12_000
+type ClickSize = Int where 1 <= it <= 40
+type Level = Int where -70 <= it <= 0
+data Click { gap: Gap, size: ClickSize, level: Level }
+type Clicks = List<Click> where it.size <= 12
+
+test "no run of clicks is speech, over noise or in silence" (
+  clicks: Clicks,
+  noise_level: Level?,
+  seed: u64,
+) {
+  var samples = silence(1.0, rate)
+  for click in clicks {
+    samples.extend(noise(F64(click.level), 0.005, rate, seed)[..click.size])
+    samples.grow_by(click.gap, 0.0)
+  }
+
+  samples.extend(silence(1.0, rate))
+  if noise_level is some(level) {
+    samples = overlaid(samples, noise(F64(level), F64(samples.size) / F64(rate), rate, seed))
+  }
+
+  expect not verdicts(samples).has(true)
+}
+
 test "speech is known within 0.7 s of its start, and only until its last window has passed" {
   talk = voice(-20.0, 3.0, rate)[each(0..25) * rate / 100..][..2 * rate]
   pause = noise(-40.0, 2.0, rate)

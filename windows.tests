@@ -360,8 +360,8 @@ test "a long pause reads as a brief one does, whoever talks and whatever is in i
   pause = part(pause_of(background, seed), -45.0 - F64(depth) / 2.0, 18_000)
   expect agrees_with_plain_meter(answer + pause)
 
-  // The next test has what these two do to a shorter answer.
-  if background is :rumble | :crackle and answer_steps < 600 { return }
+  // Rumble passes for speech now and then by chance, and this pause repeats the same 20 s of it.
+  if background is :rumble and answer_steps < 200 { return }
   expect loudness_of(answer + pause) == loudness_of(answer + pause[..10])
 }
 
@@ -393,8 +393,6 @@ test "uneven talk is measured under a jingle, whoever talks and whatever is behi
   expect agrees_with_plain_meter(item)
 
   // Breaths are left out, and so is talk that happens to look steady, but over half is measured.
-  // Quick talk doesn't always manage that, as the next two tests show.
-  if talker is :quick_and_high { return }
   expect decibels(item) - 0.05 <= loudness_of(item) <= decibels(item[..item.size - steps / 2])
 }
 
