@@ -1,15 +1,13 @@
 # Notes
 
 ## Open questions
-- **Rules 1, 7 and 8 each fail on some items with under a minute over the gate. Do you want a better
-  way to tell speech?** Jumps in level are all that the meter goes by, and they mislead it both ways:
-  - About a twentieth of deep rumble or crackle passes for speech. So 10 s of voice and half an hour
-    of either gets the voice turned up by 9 or 10 dB, against rules 1 and 8.
-  - Quick talk partly looks steady, most of all over noise. So 100 s of it can be set aside after a
-    10 s jingle, against rule 7. It can take 12 times the jingle's length, and 15 or more over noise.
-
-  A stricter or a looser limit helps one and worsens the other, so the limits are as they were.
-  Mending both needs another clue, such as pitch, and some of your recordings to try it on.
+- **Can you try it on some of your recordings?** Speech is told by jumps in level, and that has only
+  met synthesized audio. It still errs both ways on some items with under a minute over the gate:
+  - A drone, or other noise in a very narrow band, partly passes for speech. So a long pause of it
+    can get a short voice turned up, against rules 1 and 8.
+  - Quick talk over loud noise can need 12 times a jingle's length, and talk in an echoing hall up to
+    15 times, where rule 7 says ten. Lowering the limit of eight times (next question) would mend
+    that, but far-off talk would then count sooner too.
 - **Is it all right that quiet speech is measured a little sooner than you asked?** You asked for it
   under 30 s of loud parts, with ten times as long of speech. The meter's limits are 40 s and eight
   times, since it can't time bangs and phrases exactly. Between the two, it measures the speech.

@@ -95,8 +95,10 @@ The loud parts are what's more than 10 dB over that speech's average. The speech
 applied again without the loud parts. So a jingle doesn't change which of the voices after it are
 measured. Steady sound under the first gate stays a pause, even if it's as loud as the speech.
 
-Speech is sound whose level keeps jumping: of the last ten steps of 100 ms, four or more are over 3 dB
-from the step before, and one of those is in the window.
+**Speech** is sound whose level keeps jumping, by over 3 dB from one step of 100 ms to the next. In the
+last ten steps, the power has to jump three times, and the *held* power four times, once of them in
+the window. That's the power over 180 Hz (a second-order high-pass, Q 0.71) in the second quietest of
+a step's five slices, and at least -100 dB. Clicks are too brief to move it, and rumble too deep.
 
 So **to be measured alone**, a part has to be more than 10 dB over the rest (20 dB, if it lasts only
 2 s). If the rest is speech, the part also has to last 40 s, or over an eighth as long as the speech.
@@ -107,16 +109,16 @@ The limits are:
   voices whose levels overlap count as one toward those 40 s.
 - An item with a minute over the gate is measured by that alone, whatever fills the minute. Each bang
   fills up to 0.4 s more than its length, so 150 claps can do it.
-- Far-off talk, a beat, or a clock that ticks twice a second counts as speech. Enough of it after
-  under 40 s of voice gets that voice turned up. Breaths don't count toward the 40 s, so that voice
-  can run to about 55 s, or 80 s if it's under a louder part and a gate cuts it in two.
-- About a twentieth of deep rumble or crackle passes for speech too. In the tests, a pause of either
-  that's 100 times as long as a 10 s voice changes nothing, but an hour gets it turned up by over 9 dB.
+- Far-off talk, a beat, or quick knocks that ring on count as speech. Enough of it after under 40 s
+  of voice gets that voice turned up. Breaths don't count toward the 40 s, so that voice can run to
+  about 55 s, or 80 s if it's under a louder part and a gate cuts it in two.
+- Noise in a very narrow band wavers as speech does. Up to a third of a drone, or of a rumble with no
+  hiss at all, can pass for speech. Under a thousandth of the tests' rumble does.
 - Smooth music, a second jingle that's under the gate, and speech that's barely over its background
   look steady, and are left out.
-- So do parts of uneven talk, most of all when it's quick or has noise behind it. The tests' quickest
-  talker needs 12 times a 10 s jingle's length, and 15 times over noise that's 10 dB down. Talk of only
-  a few seconds can need more. Missed talk makes the jingle count for more, by up to about 3 dB.
+- So do parts of uneven talk, most of all when it's quick. It can need 12 times a 10 s jingle's length
+  over noise that's 10 dB down, and up to 15 times in an echoing hall. Talk of only a few seconds can
+  need more. Missed talk makes the jingle count for more, by up to about 3 dB.
 - Up to 0.7 s at the start of each phrase isn't yet known to be speech. And the first 0.4 s of a
   steady sound that breaks into speech counts as speech, or as a loud part if it's that loud.
 
@@ -156,7 +158,7 @@ ceiling. An item that's silent or under 400 ms is `unmeasured`, and is never tur
 **Quiet speech** (windows.stet, quiet_speech.stet, pauses.stet)
 - Each step's 400 ms and 3 s windows are counted once, with their average power, and as speech
   exactly when the rule of jumps says so. A 3 s window is speech if any 400 ms window in it is. How
-  samples become the steps' powers is only tested.
+  samples become the steps' powers and held powers is only tested.
 - With a minute over the gate, no quiet speech is found, and the loudness is the average of just what
   passed the gate.
 - With less, quiet speech is found only if what passed the gate is within the limits of 40 s and eight
@@ -187,6 +189,6 @@ long talks under a jingle or a bang, an hour-long pause and the largest format.
 
 All the test audio is synthesized (signals.tests and hosts/c/). It has sines, clicks and chords. The
 voices are a 140 Hz buzz in even syllables, and four talkers whose phrases and syllables vary at
-random. The pauses have white noise, hum, ventilation, rumble, traffic, a fridge, a clock or crackle.
+random. The pauses have white noise, hum, ventilation, rumble, traffic, a fridge, clicks or a rattle.
 No real recording has been tried, so listen to the first few items whose speech is far under a
 jingle, or that have under a minute of voice and a long pause.

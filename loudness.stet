@@ -9,7 +9,7 @@ import ./gain { Goal, suggest_gain }  // This puts its exports in the C library 
 import ./gating { pausing_keeps_the_loudness }
 import ./peaks { Heights, Peaks, are_within, height_of }
 import ./reading { Reading }
-import ./weighting { SampleRate, Weighting }
+import ./weighting { SampleRate, Step, Weighting, slices }
 import ./windows { Windows, steps_per_second }
 
 // This keeps a wrong size from asking for a huge meter.
@@ -38,11 +38,11 @@ pub data BadSample { index: Size }
 // Samples wait in `step` until there are 100 ms of them, so the arithmetic never sees where the
 // caller's blocks begin and end.
 type Channel { speaker: Speaker, step: List<F32>, weighting: Weighting, peaks: Peaks }
-  where step.size > 0
+  where step.size >= slices
   claim are_within(@step, 1000.0)
 
 fn Channel.new(speaker: Speaker, rate: SampleRate, step_frames: Size) -> Channel {
-  require step_frames > 0
+  require step_frames >= slices
 
   Channel {
     speaker,
@@ -52,12 +52,12 @@ fn Channel.new(speaker: Speaker, rate: SampleRate, step_frames: Size) -> Channel
   }
 }
 
-// Measures a full step, and returns this channel's share of its power.
-fn Channel.measure_step(edit self) -> F64 {
+// Measures a full step, and returns this channel's share of what's heard.
+fn Channel.measure_step(edit self) -> Step {
   claim @peaks.found.sample == max(old @peaks.found.sample, height_of(@step))
 
   @peaks.add(@step)
-  @speaker.weight * @weighting.power(@step)
+  @weighting.hear(@step).times(@speaker.weight)
 }
 
 // The meter for one item.
@@ -154,9 +154,9 @@ fn Meter.finish_step(edit self) {
     @channels[index].peaks.found.sample == max(before.peaks.found.sample, height_of(before.step))
   }
 
-  var power = 0.0
-  for edit channel in @channels { power += channel.measure_step() }
-  @windows.add_step(power)
+  var heard = Step {}
+  for edit channel in @channels { heard = heard.plus(channel.measure_step()) }
+  @windows.add_step(heard)
   (@next_frame, @next_channel) = (0, 0)
 }
 

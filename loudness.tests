@@ -1,5 +1,5 @@
 import ./plain_meter
-import ./signals { interleave, is_about, noise, silence, step_powers, tone, voice }
+import ./signals { interleave, is_about, noise, silence, steps_of, tone, voice }
 
 // Most tests use the lowest rate, to be quick.
 const rate = 8_000
@@ -39,9 +39,11 @@ test "each of 64 channels has its own filter, and counts for the loudness" {
   layout = List.filled_by(64, i => Speaker.all[i % 7])
   weights = [2.0, 1.0, 1.0, 1.0, 0.0, 1.41, 1.41]
   channels = List.filled_by(64, i => tone(50.0 * F64(i + 1), -40.0 + F64(i % 5), 0.6, rate))
-  var steps = List.filled(6, 0.0)
+  var steps = List.filled(6, Step {})
   for i, channel in channels {
-    for at, power in step_powers(channel, rate) { steps[at] += weights[i % 7] * power }
+    for at, step in steps_of(channel, rate) {
+      steps[at] = steps[at].plus(step.times(weights[i % 7]))
+    }
   }
 
   loudness = meter_of(interleave(channels), layout).reading().loudness
@@ -51,7 +53,7 @@ test "each of 64 channels has its own filter, and counts for the loudness" {
 test "a step is rounded down to whole frames, and an incomplete one counts only for the peaks" {
   samples = voice(-30.0, 4.0, 11_029)[..30 * 1_102]
   whole = meter_of(samples, sample_rate: 11_029).reading()
-  plain = plain_meter.measure(step_powers(samples, 11_029).map(power => 2.0 * power))
+  plain = plain_meter.measure(steps_of(samples, 11_029).map(step => step.times(2.0)))
   expect plain.loudness is some(loudness) and is_about(whole.loudness, loudness, 1e-9)
   expect whole.range == 0.0
 
@@ -140,6 +142,14 @@ test "only digital silence has no peak" {
 test "a peak between samples is looked for down to -400 dB" {
   expect is_about(meter_of([1e-20, 1e-20]).reading().peak, -397.92, 0.02)
   expect is_about(meter_of([0.9e-20, 0.9e-20]).reading().peak, -400.92, 0.02)
+}
+
+test "speech under a bang is found in any channel that's heard, and only there" {
+  (at, is_heard) = each((0, true), (1, false), (2, true))
+  var channels = List.filled(3, tone(1000.0, 0.0, 0.5, rate) + noise(-60.0, 6.0, rate))
+  channels[at] = silence(0.5, rate) + voice(-30.0, 6.0, rate)
+  reading = meter_of(interleave(channels), [:left, :low_frequency, :right]).reading()
+  expect reading.loudness is some(loudness) and (loudness < -10.0) == is_heard
 }
 
 // Four answers of 8 s, each after a pause.

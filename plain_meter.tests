@@ -1,12 +1,14 @@
 // README.md's method, from the steps' powers on, written the slow and obvious way. It keeps every
 // window, works in dB, and shares no code and no constant with the meter.
 
+import ./weighting { Step }
+
 // `top` is the level at the top of the window's band.
 data Window { power: F64, top: F64, is_speech: Bool, is_tail: Bool }
 
 pub data Levels { loudness: F64?, range: F64? }
 
-pub fn measure(steps: [F64]) -> Levels {
+pub fn measure(steps: [Step]) -> Levels {
   short = windows_of(steps, 4)
   speech = quiet_speech(short)
   for_loudness = measured(short, 10.0, speech)
@@ -27,28 +29,35 @@ fn top_at(windows: [Window], percent: Int) -> F64 {
   windows[(windows.size * percent).ceil_div(100) - 1].top
 }
 
-// Says of each step whether the 400 ms that end with it are speech.
-fn speech_in(steps: [F64]) -> List<Bool> {
-  jumps = List.filled_by(steps.size, at => {
-    before = if at == 0 { 0.0 } else { steps[at - 1] }
-    steps[at] > 2.0 * before or steps[at] < before / 2.0
+// Says of each power whether it's over 3 dB from the one before. None counts as under `floor`.
+fn jumps_in(powers: [F64], floor: F64) -> List<Bool> {
+  List.filled_by(powers.size, at => {
+    (before, after) =
+      (if at == 0 { floor } else { max(powers[at - 1], floor) }, max(powers[at], floor))
+    after > 2.0 * before or after < before / 2.0
   })
+}
 
+// Says of each step whether the 400 ms that end with it are speech.
+fn speech_in(steps: [Step]) -> List<Bool> {
+  whole = jumps_in(steps.map(step => step.power), 0.0)
+  held = jumps_in(steps.map(step => step.held), 1e-10)
   List.filled_by(steps.size, at => {
-    so_far = jumps[..=at]
-    so_far.last_items(10).count(jump => jump) >= 4 and so_far.last_items(4).has(true)
+    whole[..=at].last_items(10).count(jump => jump) >= 3
+      and held[..=at].last_items(10).count(jump => jump) >= 4
+      and held[..=at].last_items(4).has(true)
   })
 }
 
 // Returns the windows of `size` steps that are over the floor, loudest first.
-fn windows_of(steps: [F64], size: Size) -> List<Window> {
+fn windows_of(steps: [Step], size: Size) -> List<Window> {
   speech = speech_in(steps)
   var windows = List<Window>()
   for end in size..=steps.size {
-    power = steps[end - size..end].sum() / F64(size)
+    power = steps[end - size..end].sum(step => step.power) / F64(size)
     level = 10.0 * power.log10()
     is_speech = speech[end - size + 3..end].has(true)
-    is_tail = steps[end - 1] < power / 10.0
+    is_tail = steps[end - 1].power < power / 10.0
     if level >= -70.0 {
       windows.push(Window { power, top: band_top(level), is_speech, is_tail })
     }

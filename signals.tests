@@ -2,7 +2,7 @@
 
 import math { tau }
 import random
-import ./weighting { SampleRate, Weighting }
+import ./weighting { SampleRate, Step, Weighting }
 
 pub fn amplitude(level: F64) -> F64 { F64(10).pow(level / 20.0) }
 
@@ -105,11 +105,14 @@ pub fn interleave(channels: [List<F32>]) -> List<F32> {
   )
 }
 
-// Returns the power that's heard in each 100 ms of one channel.
-pub fn step_powers(samples: [F32], rate: SampleRate) -> List<F64> {
-  var weighting = Weighting.new(rate), powers = List<F64>()
-  for step in samples.chunks(rate / 10) { powers.push(weighting.power(step)) }
-  powers
+// Returns what's heard in each whole 100 ms of one channel.
+pub fn steps_of(samples: [F32], rate: SampleRate) -> List<Step> {
+  var weighting = Weighting.new(rate), steps = List<Step>()
+  for step in samples.chunks(rate / 10) {
+    if step.size == rate / 10 { steps.push(weighting.hear(step)) }
+  }
+
+  steps
 }
 
 pub fn is_about(level: F64?, expected: F64, tolerance: F64) -> Bool {

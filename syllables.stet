@@ -5,20 +5,29 @@ must not panic
 // A step jumps if it has over twice or under half the power of the one before, which is 3 dB.
 const jump_ratio = 2.0
 
-// Speech jumps six to eight times a second. A click makes two or three jumps, and rumble a few by
-// chance.
+// Speech jumps six to eight times a second. The held power shows that best, since clicks and rumble
+// hardly move it. But it wavers in a rattle or a narrow band of noise, so the whole power has to
+// jump too.
 const second_steps = 10
-const min_jumps = 4
+const min_held_jumps = 4
+const min_power_jumps = 3
 
-// Says whether the window of the latest `window_steps` steps is speech. `powers` has the steps'
-// powers, newest first. The window has to have a jump of its own, so that the start of a pause
+// A held power counts as no less than this, which is -100 dB. The filters die away in the silence
+// after a click, and each step of that would be a jump.
+pub const min_held = 1e-10
+
+// Says whether the window of the latest `window_steps` steps is speech. The steps' powers and held
+// powers are newest first. The window has to have a jump of its own, so that the start of a pause
 // isn't taken for the speech before it.
-pub fn is_speech(powers: [F64], window_steps: Size) -> Bool {
-  require window_steps <= second_steps < powers.size
+pub fn is_speech(powers: [F64], held: [F64], window_steps: Size) -> Bool {
+  require window_steps <= second_steps < powers.size, second_steps < held.size
 
-  claim result == (jumps_in(powers, window_steps) > 0 and jumps_in(powers, 10) >= 4)
+  claim result
+    == (jumps_in(held, window_steps) > 0 and jumps_in(held, 10) >= 4 and jumps_in(powers, 10) >= 3)
 
-  jumps(powers, window_steps) > 0 and jumps(powers, second_steps) >= min_jumps
+  jumps(held, window_steps) > 0
+    and jumps(held, second_steps) >= min_held_jumps
+    and jumps(powers, second_steps) >= min_power_jumps
 }
 
 // How many of the latest `steps` steps are over 3 dB from the one before, as README.md words it.

@@ -1,11 +1,14 @@
-import ./signals { noise, overlaid, silence, step_powers, tone, voice }
+import ./signals { noise, overlaid, silence, steps_of, tone, voice }
 
 const rate = 8_000
 
 // Says of each 400 ms window, from the one that ends at 1.1 s, whether it's speech.
 fn verdicts(samples: [F32]) -> List<Bool> {
-  powers = step_powers(samples, rate)
-  List.filled_by(powers.size - 10, at => is_speech(powers[at..=at + 10].reversed(), 4))
+  steps = steps_of(samples, rate)
+  List.filled_by(steps.size - 10, at => {
+    second = steps[at..=at + 10].reversed()
+    is_speech(second.map(step => step.power), second.map(step => max(step.held, min_held)), 4)
+  })
 }
 
 test "a voice is speech, wherever its syllables fall, and over noise that's 10 dB quieter" {
@@ -29,6 +32,12 @@ test "nor is room tone that's mostly bass" {
 test "nor is a clock that ticks every second" {
   var samples = noise(-50.0, 5.0, rate)
   for at in each(0, 400, 799)..samples.size by rate { samples[at] = 0.5 }
+  expect not verdicts(samples).has(true)
+}
+
+test "nor is a motor's rattle, though it falls in some slices and not in others" {
+  var samples = noise(-60.0, 10.0, rate)
+  for at in 0..samples.size by rate / each(7, 15, 25, 33, 36, 44) { samples[at] = 0.5 }
   expect not verdicts(samples).has(true)
 }
 

@@ -17,6 +17,10 @@ const shelf_db = 4.0
 // A tone of this pitch keeps its power, at every sample rate.
 const reference_hz = 1000.0
 
+// Syllables are looked for above this pitch, in slices of 20 ms.
+const voice_cutoff_hz = 180.0
+pub const slices = 5
+
 // A second-order filter section, with its two values of memory.
 type Biquad { b0: F64, b1: F64, b2: F64, a1: F64, a2: F64, z1: F64 = 0.0, z2: F64 = 0.0 }
 
@@ -57,8 +61,25 @@ fn squared_magnitude(c0: F64, c1: F64, c2: F64, angle: F64) -> F64 {
   real * real + imaginary * imaginary
 }
 
+// What's heard in 100 ms.
+pub data Step {
+  power: F64 = 0.0,
+
+  // The power over voice_cutoff_hz that all but one of its slices reach. A syllable raises this,
+  // but a click is too brief to, and rumble is too deep.
+  held: F64 = 0.0,
+}
+
+pub fn Step.plus(self, other: Step) -> Step {
+  Step { power: @power + other.power, held: @held + other.held }
+}
+
+pub fn Step.times(self, factor: F64) -> Step {
+  Step { power: factor * @power, held: factor * @held }
+}
+
 // The filter for one channel.
-pub type Weighting { high_pass: Biquad, shelf: Biquad, calibration: F64 }
+pub type Weighting { high_pass: Biquad, shelf: Biquad, voice_band: Biquad, calibration: F64 }
 
 pub fn Weighting.new(rate: SampleRate) -> Weighting {
   high_pass = Biquad.new([1.0, 0.0, 0.0], [1.0, 2.0, 1.0], bass_cutoff_hz, rate)
@@ -67,22 +88,35 @@ pub fn Weighting.new(rate: SampleRate) -> Weighting {
   damping = (2.0 * half_lift).sqrt()
   shelf = Biquad.new([half_lift, damping, 1.0], [1.0, damping, half_lift], shelf_hz, rate)
 
+  voice_band = Biquad.new([1.0, 0.0, 0.0], [1.0, F64(2).sqrt(), 1.0], voice_cutoff_hz, rate)
+
   angle = tau * reference_hz / F64(rate)
   calibration = 1.0 / (high_pass.power_gain(angle) * shelf.power_gain(angle))
-  Weighting { high_pass, shelf, calibration }
+  Weighting { high_pass, shelf, voice_band, calibration }
 }
 
-// Filters the channel's next samples, and returns their mean square.
-pub fn Weighting.power(edit self, samples: [F32]) -> F64 {
-  require not samples.is_empty()
+// Filters the channel's next 100 ms of samples.
+pub fn Weighting.hear(edit self, samples: [F32]) -> Step {
+  require samples.size >= slices
 
-  var energy = 0.0
-  for sample in samples {
-    heard = @shelf.filter(@high_pass.filter(F64(sample)))
-    energy += heard * heard
+  var energy = 0.0, lowest = F64.infinity(), second_lowest = F64.infinity()
+  for index in 0..slices {
+    slice = samples[index * samples.size / slices..(index + 1) * samples.size / slices]
+    var voice_energy = 0.0
+    for sample in slice {
+      heard = @shelf.filter(@high_pass.filter(F64(sample)))
+      voice = @voice_band.filter(heard)
+      energy += heard * heard
+      voice_energy += voice * voice
+    }
+
+    voice_power = voice_energy / F64(slice.size)
+    second_lowest = min(second_lowest, max(lowest, voice_power))
+    lowest = min(lowest, voice_power)
   }
 
   @high_pass.forget_the_inaudible()
   @shelf.forget_the_inaudible()
-  @calibration * energy / F64(samples.size)
+  @voice_band.forget_the_inaudible()
+  Step { power: @calibration * energy / F64(samples.size), held: @calibration * second_lowest }
 }

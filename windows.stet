@@ -3,7 +3,8 @@
 must not panic
 
 import ./gating { Histogram, Window, a_quiet_window_is_a_pause }
-import ./syllables { jumps_in }
+import ./syllables { jumps_in, min_held }
+import ./weighting { Step }
 
 pub const steps_per_second = 10
 
@@ -16,8 +17,9 @@ const kept_steps = range_steps
 const tail_ratio = 0.1
 
 pub type Windows {
-  // The latest steps' powers, newest first. Only the first `known` of them have happened.
+  // The latest steps' powers and held powers, newest first. Only the first `known` have happened.
   powers: [F64; kept_steps] = [0.0; kept_steps],
+  held: [F64; kept_steps] = [min_held; kept_steps],
   known: Int = 0,
 
   // The steps since a short window was speech, counted up to kept_steps.
@@ -31,7 +33,7 @@ pub type Windows {
 // The latest 400 ms, as README.md describes them.
 spec fn Windows.short(self) -> Window {
   power = @powers[..4].sum() / 4.0
-  is_speech = jumps_in(@powers, 4) > 0 and jumps_in(@powers, 10) >= 4
+  is_speech = jumps_in(@held, 4) > 0 and jumps_in(@held, 10) >= 4 and jumps_in(@powers, 10) >= 3
   Window { power, is_speech, is_tail: @powers[0] < 0.1 * power }
 }
 
@@ -59,8 +61,9 @@ pub fn Windows.new() -> Windows {
   Windows { for_loudness: Histogram.new(), for_range: Histogram.new() }
 }
 
-pub fn Windows.add_step(edit self, power: F64) {
-  claim identical(@powers[0], power) and identical(@powers[1..], (old @powers)[..29])
+pub fn Windows.add_step(edit self, step: Step) {
+  claim identical(@powers[0], step.power) and identical(@powers[1..], (old @powers)[..29])
+  claim identical(@held[0], max(step.held, 1e-10)) and identical(@held[1..], (old @held)[..29])
   claim @known == min(old @known + 1, 30)
   claim @since_speech == if @short().is_speech { 0 } else { min(old @since_speech + 1, 30) }
 
@@ -83,16 +86,17 @@ pub fn Windows.add_step(edit self, power: F64) {
     }
   }
 
-  for i in reverse 1..kept_steps { @powers[i] = @powers[i - 1] }
-  @powers[0] = power
+  push_front(edit @powers, step.power)
+  push_front(edit @held, max(step.held, min_held))
   if @known < kept_steps { @known += 1 }
 
-  is_speech = syllables.is_speech(@powers, loudness_steps)
+  is_speech = syllables.is_speech(@powers, @held, loudness_steps)
   if is_speech { @since_speech = 0 } else if @since_speech < kept_steps { @since_speech += 1 }
 
   if @known >= loudness_steps {
     average = mean(@powers[..loudness_steps])
-    @for_loudness.add(Window { power: average, is_speech, is_tail: power < tail_ratio * average })
+    is_tail = step.power < tail_ratio * average
+    @for_loudness.add(Window { power: average, is_speech, is_tail })
   }
 
   // A long window is speech if any short one in it is.
@@ -100,6 +104,13 @@ pub fn Windows.add_step(edit self, power: F64) {
     has_speech = @since_speech <= range_steps - loudness_steps
     @for_range.add(Window { power: mean(@powers[..range_steps]), is_speech: has_speech })
   }
+}
+
+fn push_front(edit values: [F64; kept_steps], newest: F64) {
+  claim identical(values[0], newest) and identical(values[1..], (old values)[..kept_steps - 1])
+
+  for i in reverse 1..kept_steps { values[i] = values[i - 1] }
+  values[0] = newest
 }
 
 fn mean(powers: [F64]) -> F64 { powers.sum() / F64(powers.size) }

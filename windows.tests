@@ -1,39 +1,43 @@
 import random
 import ./plain_meter
 import ./signals {
-  Background, Talker, background_of, is_about, noise, overlaid, step_powers, tone, uneven_talk,
-  voice,
+  Background, Talker, background_of, is_about, noise, overlaid, steps_of, tone, uneven_talk, voice,
 }
 
 const rate = 8_000
 
 // Each sound is 10 s long, after which the voice repeats itself. Its syllables meet the steps
 // differently when it's `late` by some hundredths of a second.
-fn speech(late: Size = 0) -> List<F64> {
-  step_powers(voice(0.0, 11.0, rate)[late * rate / 100..][..10 * rate], rate)
+fn speech(late: Size = 0) -> List<Step> {
+  steps_of(voice(0.0, 11.0, rate)[late * rate / 100..][..10 * rate], rate)
 }
 
-fn jingle() -> List<F64> { step_powers(tone(1000.0, 0.0, 10.0, rate), rate) }
-fn hum() -> List<F64> { step_powers(tone(100.0, 0.0, 10.0, rate), rate) }
-fn room_tone() -> List<F64> { step_powers(noise(0.0, 10.0, rate), rate) }
+fn jingle() -> List<Step> { steps_of(tone(1000.0, 0.0, 10.0, rate), rate) }
+fn hum() -> List<Step> { steps_of(tone(100.0, 0.0, 10.0, rate), rate) }
+fn room_tone() -> List<Step> { steps_of(noise(0.0, 10.0, rate), rate) }
+
+// A step of sound that holds all its power.
+fn solid(power: F64) -> Step { Step { power, held: power } }
+
+fn power_in(steps: [Step]) -> F64 { steps.sum(step => step.power) }
 
 // Repeats a sound for some steps, at a level in dB.
-fn part(sound: [F64], level: F64, steps: Int) -> List<F64> {
-  scale = F64(10).pow(level / 10.0) * F64(sound.size) / sound.sum()
-  List.filled_by(steps, i => scale * sound[i % sound.size])
+fn part(sound: [Step], level: F64, steps: Int) -> List<Step> {
+  scale = F64(10).pow(level / 10.0) * F64(sound.size) / power_in(sound)
+  List.filled_by(steps, i => sound[i % sound.size].times(scale))
 }
 
-fn windows_of(steps: [F64]) -> Windows {
+fn windows_of(steps: [Step]) -> Windows {
   var windows = Windows.new()
-  for power in steps { windows.add_step(power) }
+  for step in steps { windows.add_step(step) }
   windows
 }
 
-fn decibels(steps: [F64]) -> F64 { 10.0 * (steps.sum() / F64(steps.size)).log10() }
+fn decibels(steps: [Step]) -> F64 { 10.0 * (power_in(steps) / F64(steps.size)).log10() }
 
 // Returns the powers of the windows, each of `size` steps, that pass a gate by their level alone.
-fn over_gate(steps: [F64], size: Size, gate_db: F64) -> List<F64> {
-  powers = List.filled_by(steps.size - size + 1, at => steps[at..at + size].sum() / F64(size))
+fn over_gate(steps: [Step], size: Size, gate_db: F64) -> List<F64> {
+  powers = List.filled_by(steps.size - size + 1, at => power_in(steps[at..at + size]) / F64(size))
   var passed = List<F64>(), total = 0.0, band_top = 100.0
   for power in powers.sorted().reversed() {
     top = (100.0 * power.log10()).ceil() / 10.0
@@ -54,9 +58,9 @@ fn range_of(powers: [F64]) -> F64 {
   10.0 * (loud / quiet).log10()
 }
 
-fn reads_by_level_alone(steps: [F64]) -> Bool {
+fn reads_by_level_alone(steps: [Step]) -> Bool {
   windows = windows_of(steps)
-  is_about(windows.loudness(), decibels(over_gate(steps, 4, 10.0)), 1e-6)
+  is_about(windows.loudness(), decibels(over_gate(steps, 4, 10.0).map(solid)), 1e-6)
     and is_about(windows.range(), range_of(over_gate(steps, 30, 20.0)), 0.1)
 }
 
@@ -81,10 +85,10 @@ data Stretch {
 data Interview { depth: Depth, late: Lateness, stretches: [Stretch; 3] }
 
 // Returns the steps of the whole item, and of all but its pauses.
-fn Interview.steps(self) -> (List<F64>, List<F64>) {
+fn Interview.steps(self) -> (List<Step>, List<Step>) {
   talk = speech(@late)
   level = -F64(@depth)
-  var item = List.filled(10, 0.0), programme = List<F64>()
+  var item = List.filled(10, Step {}), programme = List<Step>()
   for index, stretch in @stretches {
     loud = if index > 0 and stretch.shout is some(percent) {
       part(talk, level * F64(percent) / 100.0, stretch.loud_steps)
@@ -121,14 +125,14 @@ test "an interview reads as its loud parts and speech do, without its pauses" (
 
 test "an interview with no pauses has the range of all its windows" (interview: Interview) {
   (_, steps) = interview.steps()
-  powers = List.filled_by(steps.size - 29, at => steps[at..at + 30].sum())
+  powers = List.filled_by(steps.size - 29, at => power_in(steps[at..at + 30]))
   expect is_about(windows_of(steps).range(), range_of(powers.sorted().reversed()), 0.1)
 }
 
 // Says whether everything is measured. A second of silence comes first, since an item's first steps
 // are in fewer windows than the rest.
-fn reads_as_a_whole(steps: [F64]) -> Bool {
-  is_about(windows_of(List.filled(10, 0.0) + steps).loudness(), decibels(steps), 0.3)
+fn reads_as_a_whole(steps: [Step]) -> Bool {
+  is_about(windows_of(List.filled(10, Step {}) + steps).loudness(), decibels(steps), 0.3)
 }
 
 test "just ten times as long of speech is enough, wherever the gate cuts it" {
@@ -144,11 +148,11 @@ test "just ten times as long of speech is enough, wherever the gate cuts it" {
 
 test "speech is measured down to the floor, and no further" {
   item = part(jingle(), -6.0, 10) + part(speech(), each(-68.0, -71.0), 6_000)
-  expect is_about(windows_of(item).loudness(), decibels(over_gate(item, 4, 100.0)), 0.05)
+  expect is_about(windows_of(item).loudness(), decibels(over_gate(item, 4, 100.0).map(solid)), 0.05)
 }
 
 test "sixty bangs of half a second are 30 s, though each is in six steps and nine windows" {
-  bang = [0.05, 0.1, 0.1, 0.1, 0.1, 0.05]
+  bang = [0.05, 0.1, 0.1, 0.1, 0.1, 0.05].map(solid)
   talk = part(speech(), each(-30.0, -60.0), 49)
   expect reads_as_a_whole(List.filled(60, talk + bang).flat_map(steps => steps))
 }
@@ -156,7 +160,7 @@ test "sixty bangs of half a second are 30 s, though each is in six steps and nin
 test "a part is measured alone if it's 40 s long, or the speech is under eight times as long" {
   (steps, speech_steps) = each((400, 18_000), (600, 18_000), (300, 2_350), (100, 780))
   loud = if each(true, false) { jingle() } else { speech() }
-  pause = List.filled(10, 0.0)
+  pause = List.filled(10, Step {})
   expect reads_by_level_alone(
     pause + part(loud, -10.0, steps) + part(speech(), -40.0, speech_steps)
   )
@@ -210,8 +214,8 @@ type Opening = List<(BriefSteps, Drop)> where 1 <= it.size <= 3
 data Show { opening: Opening, has_beat: Bool, talk_steps: TalkSteps, far_off_steps: PauseSteps }
 
 // Returns the steps of the whole item, and of all but its far-off talk.
-fn Show.steps(self, talk: [F64]) -> (List<F64>, List<F64>) {
-  var heard = List<F64>(), level = 12.0  // This leaves room over the floor for every part.
+fn Show.steps(self, talk: [Step]) -> (List<Step>, List<Step>) {
+  var heard = List<Step>(), level = 12.0  // This leaves room over the floor for every part.
   for index, (steps, drop) in @opening {
     heard.extend(part(if index > 0 or @has_beat { talk } else { jingle() }, level, steps))
     level -= F64(drop)
@@ -219,7 +223,7 @@ fn Show.steps(self, talk: [F64]) -> (List<F64>, List<F64>) {
 
   far_off = part(talk, level - 25.0, max(10 * heard.size - @talk_steps, @far_off_steps))
   heard.extend(part(talk, level, @talk_steps))
-  (List.filled(10, 0.0) + heard + far_off, heard)
+  (List.filled(10, Step {}) + heard + far_off, heard)
 }
 
 test "a brief part never hides the talk under it, however many levels a show has" (show: Show) {
@@ -261,12 +265,12 @@ test "two voices that share a layer are measured without the talk if they come t
 }
 
 // Speech whose every window has just the same level.
-const even_speech: List<F64> = [1.0, 0.25]
+const even_speech: List<Step> = [solid(1.0), solid(0.25)]
 
 test "a minute over the gate is 600 windows exactly" {
   (steps, windows) = each((346, 599), (347, 600))
   loud = part(jingle(), -20.03, 250) + part(jingle(), -29.03, steps)
-  item = List.filled(10, 0.0) + loud + part(even_speech, -37.03, 6_000)
+  item = List.filled(10, Step {}) + loud + part(even_speech, -37.03, 6_000)
   expect over_gate(item, 4, 10.0).size == windows
   expect if windows < 600 { reads_as_a_whole(item) } else { reads_by_level_alone(item) }
 }
@@ -282,7 +286,7 @@ test "quiet speech has a gate 10 dB down for the loudness, and 20 dB down for th
   // The host talks for over 40 s, so the softer voice isn't measured for its own sake.
   (bang, host) = (part(jingle(), 0.0, 10), part(even_speech, -40.05, 3_000))
   item = bang + host + part(even_speech, -40.05 - depth, 1_000)
-  windows = windows_of(List.filled(10, 0.0) + item)
+  windows = windows_of(List.filled(10, Step {}) + item)
   expect is_about(windows.loudness(), decibels(if depth < 10.0 { item } else { bang + host }), 0.05)
   expect is_about(windows.range(), range, 0.01)
 }
@@ -295,21 +299,22 @@ test "what passes the range's own gate still counts if it's far under the quiet 
 
 test "a 3 s window is speech if any 400 ms of it is" {
   // Each word is followed by a gap of nearly 3 s, so most windows end in a gap.
-  gap = List.filled(24, 0.0)
+  gap = List.filled(24, Step {})
   words = List.filled(40, part(even_speech, -40.05, 6) + gap).flat_map(steps => steps)
   item = part(jingle(), 0.0, 10) + part(even_speech, -40.05, 6_000) + words
   expect is_about(windows_of(item).range(), 7.0, 0.01)
 }
 
 // Each step of a passage is up to `swing` dB under its level, at random, so it may be steady,
-// speech or on the border. Its length is 2^(scale / 4) steps, from a click to over three minutes.
+// speech or on the border. Its held power is up to `dip` dB under that, or else stays the same. Its
+// length is 2^(scale / 4) steps, from a click to over three minutes.
 type Level = Int where -75 <= it <= 0
 type Swing = Int where 0 <= it <= 20
 type Scale = Int where 0 <= it <= 44
-data Passage { level: Level, swing: Swing, scale: Scale }
+data Passage { level: Level, swing: Swing, dip: Swing, is_held_steady: Bool, scale: Scale }
 type Passages = List<Passage> where it.size <= 8
 
-fn agrees_with_plain_meter(steps: [F64]) -> Bool {
+fn agrees_with_plain_meter(steps: [Step]) -> Bool {
   (windows, plain) = (windows_of(steps), plain_meter.measure(steps))
   [(windows.loudness(), plain.loudness), (windows.range(), plain.range)].all(
     ((found, expected)) => if expected is some(level) {
@@ -321,30 +326,32 @@ fn agrees_with_plain_meter(steps: [F64]) -> Bool {
 }
 
 test "any item reads as the plain meter says" (passages: Passages, seed: u64) {
-  var rng = random.new(seed), steps = List<F64>()
+  var rng = random.new(seed), steps = List<Step>()
   for passage in passages {
     // The odd fraction keeps a steady level off the very edge of a band.
     level = F64(passage.level) + 0.013 + 0.07 * rng.float()
     for _ in 0..F64(2).pow(F64(passage.scale) / 4.0).to_int_clamped(1, 2_048) {
-      steps.push(F64(10).pow((level - F64(passage.swing) * rng.float()) / 10.0))
+      power = F64(10).pow((level - F64(passage.swing) * rng.float()) / 10.0)
+      held = power * F64(10).pow(-F64(passage.dip) * rng.float() / 10.0)
+      steps.push(Step { power, held: if passage.is_held_steady { 1e-9 } else { held } })
     }
   }
 
   expect agrees_with_plain_meter(steps)
 }
 
-fn talk_of(talker: Talker, seed: u64, seconds: F64 = 20.0) -> List<F64> {
-  step_powers(uneven_talk(talker, seconds, rate, seed), rate)
+fn talk_of(talker: Talker, seed: u64, seconds: F64 = 20.0) -> List<Step> {
+  steps_of(uneven_talk(talker, seconds, rate, seed), rate)
 }
 
-fn pause_of(background: Background, seed: u64, seconds: F64 = 20.0) -> List<F64> {
-  step_powers(background_of(background, seconds, rate, seed), rate)
+fn pause_of(background: Background, seed: u64, seconds: F64 = 20.0) -> List<Step> {
+  steps_of(background_of(background, seconds, rate, seed), rate)
 }
 
-fn mix(a: [F64], b: [F64]) -> List<F64> { List.filled_by(a.size, i => a[i] + b[i]) }
+fn mix(a: [Step], b: [Step]) -> List<Step> { List.filled_by(a.size, i => a[i].plus(b[i])) }
 
-fn loudness_of(steps: [F64]) -> F64 {
-  windows_of(List.filled(10, 0.0) + steps).loudness() else panic("the item is audible")
+fn loudness_of(steps: [Step]) -> F64 {
+  windows_of(List.filled(10, Step {}) + steps).loudness() else panic("the item is audible")
 }
 
 type AnswerSteps = Int where 20 <= it <= 1_200
@@ -396,26 +403,26 @@ test "uneven talk is measured under a jingle, whoever talks and whatever is behi
   expect decibels(item) - 0.05 <= loudness_of(item) <= decibels(item[..item.size - steps / 2])
 }
 
-test "syllables that are about as short as a step can hide half of some talk" {
+test "syllables that are about as short as a step can hide a quarter of some talk" {
   seed: u64 = 14017433016287843159
   talk = part(talk_of(:quick_and_high, seed), -25.0, 300)
   behind = part(pause_of(:ventilation, seed), -45.0, 300)
   item = part(jingle(), -0.05, 15) + mix(talk, behind)
-  expect (loudness_of(item) - decibels(item)).is_near(2.6, 0.2)
+  expect (loudness_of(item) - decibels(item)).is_near(1.3, 0.2)
 }
 
 test "quick talk over a little noise is measured if it's ten times as long as a jingle" {
   talk = uneven_talk(:quick_and_high, 100.0, rate, u64(each(1..=3)))
-  noisy = step_powers(overlaid(talk, noise(-35.0, 100.0, rate)), rate)
+  noisy = steps_of(overlaid(talk, noise(-35.0, 100.0, rate)), rate)
   expect loudness_of(part(jingle(), 0.0, 100) + part(noisy, -30.0, 1_000)) < -9.0
 }
 
 // Over noise this breaks rule 7, and NOTES.md asks about it. The test keeps it from getting worse.
-test "quick talk has to be 12 times as long as a jingle, breaths included, or 15 times over noise" {
-  (noise_level, too_short, enough) = each((-200.0, 900, 1_200), (-40.0, 1_000, 1_500))
-  talk = part(talk_of(:quick_and_high, u64(each(1..=3)), 150.0), -30.0, 1_500)
-  behind = part(room_tone(), noise_level, 1_500)
+test "quick talk has to be 10 times as long as a jingle, breaths included, or 12 times over noise" {
+  (noise_level, enough) = each((-200.0, 1_000), (-40.0, 1_200))
+  talk = part(talk_of(:quick_and_high, u64(each(1..=3)), 120.0), -30.0, 1_200)
+  behind = part(room_tone(), noise_level, 1_200)
   item = part(jingle(), 0.0, 100) + mix(talk, behind)
   expect loudness_of(item[..100 + enough]) < -9.0
-  expect loudness_of(item[..100 + too_short]) > -1.0
+  expect loudness_of(item[..100 + 790]) > -1.0
 }
