@@ -35,3 +35,9 @@ expect_refusal "the target and the ceiling have to be from -70 to 0" '' 48000 mo
 expect_refusal "the target and the ceiling have to be from -70 to 0" '' 48000 mono -23 none
 expect_refusal "the input has a sample that isn't audio" '\377\377\377\377' 48000 mono -23 -1
 expect_refusal "the input ends in the middle of a sample" '\0\0\0\0\0' 48000 mono -23 -1
+
+# A gain that couldn't be written mustn't look like a success.
+status=0
+dist/playout 48000 mono -23 -1 < /dev/null >&- 2> dist/refusal.txt || status=$?
+test $status = 1
+echo "playout: the report couldn't be written" | diff - dist/refusal.txt
