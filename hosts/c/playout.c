@@ -114,5 +114,6 @@ int main(int argc, char **argv) {
   print_level("peak", reading.peak);
   print_level("sample peak", reading.sample_peak);
   print_suggestion(suggested.ok);
+  if (fflush(stdout) != 0 || ferror(stdout)) return complain("the report couldn't be written");
   return 0;
 }
