@@ -162,10 +162,10 @@ ceiling. An item that's silent or under 400 ms is `unmeasured`, and is never tur
 - With a minute over the gate, no quiet speech is found, and the loudness is the average of just what
   passed the gate.
 - With less, quiet speech is found only if what passed the gate is within the limits of 40 s and eight
-  times, and some is always found if the loudest speech under the gate is enough for that. Which
-  softer voices are then measured, and adding what's found to the loudness and the range, are only
-  tested. So is picking and adding up the bands
-  that those lengths are counted in, which the claims share with the code.
+  times, and some is always found if the loudest speech under the gate is enough for that. If that
+  speech is past the limits itself, nothing softer is found. Finding softer voices otherwise, and
+  adding what's found to the loudness and the range, are only tested. So is picking and adding up the
+  bands that those lengths are counted in, which the claims share with the code.
 
 **Refusals and crashes** (loudness.stet, gain.stet)
 - A format is refused exactly when its rate or its number of channels is out of range.

@@ -4,7 +4,7 @@ part of gating
 
 // The programme, given that the bands above `band` have passed the gate and add up to `total`.
 spec fn programme_from(bands: [Tally], gate: F64, band: Size, total: Tally) -> Programme {
-  claim result.bands >= band
+  claim band <= result.bands <= max(band, band_count)
 
   if band >= min(bands.size, band_count)
       or edges[band] < gate * total.power / max(total.windows, min_windows) {

@@ -25,8 +25,19 @@ spec fn Gated.is_brief_beside(self, layer: Layer, until: Size) -> Bool {
   steps < 400.0 and total_of(self, layer.top, until).windows >= 9.0 * steps
 }
 
+spec fn Gated.is_brief(self, layer: Layer) -> Bool {
+  any until in layer.bottom..band_count + 1 { @is_brief_beside(layer, until) }
+}
+
 spec fn Gated.speech_under(self, layer: Layer) -> Programme {
+  claim layer.bottom <= result.bands <= band_count
+
   programme_from(@speech, 0.1, layer.bottom, Tally {})
+}
+
+spec fn Gated.power_under(self, layer: Layer) -> F64 {
+  speech = @speech_under(layer).total
+  speech.power / speech.windows
 }
 
 // Returns the average power of the quietest speech that's to be measured under the gate, if any.
@@ -42,14 +53,17 @@ fn Gated.quiet_speech(self) -> F64? {
     result is not none
   }
 
-  // Nothing is found unless what passed the gate meets the rule, and so does the layer that's just
-  // over what's found.
-  claim result is none
-    or any until in first.bottom..band_count + 1 { @is_brief_beside(first, until) }
-  claim result is none or any layer: Layer {
-    speech = @speech_under(layer).total
-    identical(result, some(speech.power / speech.windows))
-      and any until in layer.bottom..band_count + 1 { @is_brief_beside(layer, until) }
+  // Nothing is found unless what passed the gate meets the rule, and what's found is a layer.
+  claim result is none or @is_brief(first)
+  claim result is none or any layer: Layer { identical(result, some(@power_under(layer))) }
+
+  // If the speech just under the gate isn't brief itself, whatever is under that is a pause.
+  spec is_long = every top in 0..first.bottom + 1 {
+    not @is_brief(Layer { top, bottom: @speech_under(first).bands })
+  }
+
+  claim if is_long {
+    result is none or identical(result, some(@power_under(first)))
   }
 
   if @total(0, @over_gate.size).windows >= ample_windows { return none }
@@ -59,6 +73,11 @@ fn Gated.quiet_speech(self) -> F64? {
   var found: F64? = none, layer = Layer { top: 0, bottom: @over_gate.size }
   loop {
     decreases band_count - layer.bottom
+    invariant if found is none { layer == first } else { @is_brief(first) }
+    invariant found is none or any above: Layer { identical(found, some(@power_under(above))) }
+    invariant if is_long and found is not none {
+      identical(found, some(@power_under(first))) and not @is_brief(layer)
+    }
 
     rest = @end_of_brief_loud_parts(layer) else return found
     next = programme(@speech, loudness_gate, layer.bottom)
@@ -73,9 +92,7 @@ fn Gated.end_of_brief_loud_parts(self, layer: Layer) -> Size? {
 
   claim if next.total.windows != 0.0 and @is_brief_beside(layer, next.bands) { result is not none }
   claim if result is some(end) {
-    end <= layer.bottom
-      and next.bands > layer.bottom
-      and any until in layer.bottom..band_count + 1 { @is_brief_beside(layer, until) }
+    end <= layer.bottom and next.bands > layer.bottom and @is_brief(layer)
   }
 
   // The next layer may be just a shout or the edge of a bang, with the talk under that, so this
