@@ -1,6 +1,10 @@
 # Notes
 
 ## Open questions
+- **Should background that's close under the voices be a pause?** Rule 1 fails on it, at any length
+  of interview. Two minutes of voice and half an hour of far-off talk, 15 dB down, get the voice
+  turned up by over 8 dB. Traffic 13 dB down, or room tone 9 dB down, turns it up by 5 dB. Mending that
+  would change items with a minute over the gate, which you asked to keep exactly as they are.
 - **Can you try it on some of your recordings?** Speech is told by jumps in level, and that has only
   met synthesized audio. It still errs both ways on some items with under a minute over the gate:
   - A drone, or other noise in a very narrow band, partly passes for speech. So a long pause of it
@@ -18,6 +22,11 @@
 - **Should a soft guest be measured along with a louder host?** A guest who's more than 10 dB under
   40 s of the host can't be told from far-off talk, and is a pause. I've taken rule 7 to mean that a
   jingle doesn't change that. Measuring every voice after a jingle would let far-off talk in too.
+- **Should a speaker number that isn't in the header be refused?** It aborts the daemon, unless the
+  call is inside `loudness_TRY`. Refusing it means passing the layout as plain bytes, which changes
+  the C interface. That's worth it if the daemon takes those numbers straight from a file.
+- **Should a dead input be left alone?** A minute of nothing but a 1% offset reads -63 dB, from the
+  thump at its start, and is told +38 dB. You wanted no limit on the gain but the ceiling.
 
 ## Rules that must always hold
 1. Long pauses in an interview never get the voices turned up.
@@ -30,7 +39,7 @@
    daemon off the air.
 7. A short jingle or a bang never gets a long stretch of speech set aside as a pause. Loud parts of
    30 s or less are measured along with ten times as long of speech, for loudness and range, down to
-   the floor. Any other long, quiet stretch is a pause, but for the margin in the first question.
+   the floor. Any other long, quiet stretch is a pause, but for the margin of 40 s and eight times.
 8. Steady background under the gate is a pause, and so are the pauses in quiet speech.
 9. An item that has a minute or more over the gate is measured by that alone.
 

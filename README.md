@@ -81,19 +81,22 @@ the loudest down, and stops at the first that's more than 10 dB under the averag
 that it has taken. What's below that can't move the gate however long it lasts, and is a pause unless
 it's quiet speech. Until the gate has 20 s of windows, it averages as if silence made up the rest.
 That has two limits:
-- Background within 10 dB of the voices counts as programme. With only 2 s of voice, that's 20 dB.
+- Background within 10 dB of the voices counts as programme, and a long pause of it gets them turned
+  up. With only 2 s of voice, that's 20 dB. Uneven background gets in from further down, since its
+  loudest moments lower the gate: traffic from about 13 dB, and far-off talk from about 15 dB.
 - The windows at a pause's edges are partly empty. Each pause lowers the reading as up to 0.3 s of
-  silence in the programme would, which is about 0.15 dB between answers of 8 s.
+  silence in the programme would, which is about 0.15 dB between answers of 8 s, and 1 dB between
+  answers of 1 s.
 
 **Quiet speech** is what a jingle or a bang leaves under the gate. The rule is:
 
 > If less than a minute passes the gate, the speech under it is measured too, provided that the loud
 > parts come to under 40 s, and there's at least eight times as long of speech.
 
-The loud parts are what's more than 10 dB over that speech's average. The speech has a gate of its own,
-10 dB down, and counts down to the -70 dB floor. If there's softer speech under that gate, the rule is
-applied again without the loud parts. So a jingle doesn't change which of the voices after it are
-measured. Steady sound under the first gate stays a pause, even if it's as loud as the speech.
+The loud parts are what's more than 10 dB over that speech's average. The speech has a gate of its
+own, 10 dB down, and counts down to the -70 dB floor. If there's softer speech under that gate, the
+rule is applied again without the loud parts. So a jingle's length doesn't count against the voices
+after it. Steady sound under the first gate stays a pause, even if it's as loud as the speech.
 
 **Speech** is sound whose level keeps jumping, by over 3 dB from one step of 100 ms to the next. In the
 last ten steps, the power has to jump three times, and the *held* power four times, once of them in
@@ -128,10 +131,12 @@ that counts for the loudness counts here too, with its own gate 20 dB down.
 
 **Peaks** are found in every channel, at 8 points per sample, by a 32-tap sinc under a Kaiser window
 (β 5.5). A tone up to 0.44 of the sample rate reads at most 0.15 dB low or 0.03 dB high. Above that,
-a peak between samples may read lower, so leave some room in your ceiling.
+a peak between samples may read lower, by up to about 1.5 dB in white noise or clipped hiss, so leave
+some room in your ceiling.
 
 **Gain** is the target less the loudness, but never more than would put the peak 0.01 dB under the
-ceiling. An item that's silent or under 400 ms is `unmeasured`, and is never turned up.
+ceiling. An item that's silent or under 400 ms is `unmeasured`, and is never turned up. A dead input
+with a click or a constant offset isn't silent, and can be turned up as far as the ceiling.
 
 ## What's proved
 
@@ -180,12 +185,13 @@ ceiling. An item that's silent or under 400 ms is `unmeasured`, and is never tur
 
 ## What's only tested
 
-The filter's response, the channels' weights, the range and the peaks' accuracy are tested too, and
-not proved. The peak finder is compared with a plain version, and so is the whole method from the
-steps' powers to the loudness and the range (plain_meter.tests). Generated interviews, with jingles,
-bangs, shouts and pauses, are compared with the plain average of all but their pauses. Items are
-measured again after their gain is applied. test/hosts.sh runs the C callers, with several threads,
-long talks under a jingle or a bang, an hour-long pause and the largest format.
+The filter's response, the channels' weights, the loudness's value in dB, the range and the peaks'
+accuracy are tested too, and not proved. The peak finder is compared with a plain version, and so is
+the whole method from the steps' powers to the loudness and the range (plain_meter.tests). Generated
+interviews, with jingles, bangs, shouts, softer voices and pauses, are compared with the plain
+average of all but their pauses. Items are measured again after their gain is applied. test/hosts.sh
+runs the C callers, with several threads, long talks under a jingle or a bang, an hour-long pause and
+the largest format.
 
 All the test audio is synthesized (signals.tests and hosts/c/). It has sines, clicks and chords. The
 voices are a 140 Hz buzz in even syllables, and four talkers whose phrases and syllables vary at
