@@ -48,6 +48,14 @@ fn measure(samples: [F32], layout: [Speaker] = [:mono]) -> Reading {
   meter.reading()
 }
 
+test "a minute of a dead input's offset or hum isn't turned up" {
+  (samples, loudness) =
+    each((List.filled(60 * 8_000, F32(0.01)), -63.15), (tone(50.0, -50.525, 60.0, 8_000), -55.0))
+  reading = measure(samples)
+  expect is_about(reading.loudness, loudness, 0.01)
+  expect suggest_gain(reading, station).gain == 0.0
+}
+
 test "the faintest and the loudest audio get a suggestion" {
   height = each(F32.from_bits(1), F32(1000))
   samples = List.filled_by(4_000, i => if i % 2 == 0 { height } else { -height })
