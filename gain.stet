@@ -42,6 +42,14 @@ export fn suggest_gain(reading: Reading, goal: Goal) -> Suggestion fails BadRequ
   // The peak stays under the ceiling.
   claim if succeeds and reading.peak is some(peak) { peak + result.gain <= goal.ceiling - 0.009 }
 
+  // What may be a dead input is never turned up.
+  claim if succeeds and reading.loudness is some(loudness) and loudness < -50.0 {
+    result.gain <= 0.0
+  }
+
+  // Whatever it reads, nothing is turned up by enough to take a hum at -50 dB over the target.
+  claim if succeeds { result.gain <= max(goal.target + 50.0, 0.0) + 1e-9 }
+
   // The item never ends up over the target.
   claim if succeeds and reading.loudness is some(loudness) {
     loudness + result.gain <= goal.target + 1e-9
