@@ -25,14 +25,12 @@
 - **Should a speaker number that isn't in the header be refused?** It aborts the daemon, unless the
   call is inside `loudness_TRY`. Refusing it means passing the layout as plain bytes, which changes
   the C interface. That's worth it if the daemon takes those numbers straight from a file.
-- **Should a dead input be left alone?** A minute of nothing but a 1% offset reads -63 dB, from the
-  thump at its start, and is told +38 dB. You wanted no limit on the gain but the ceiling.
 
 ## Rules that must always hold
 1. Long pauses in an interview never get the voices turned up.
 2. The suggested gain never pushes a measured peak over my ceiling.
-3. I'm told whenever the ceiling leaves an item short of the target, and by how much. Otherwise the
-   gain takes it to the target.
+3. I'm told whenever any measured item is left under the target, and by how much. Only the ceiling
+   and rule 10 leave one there. Otherwise the gain takes it to the target.
 4. The same audio reads the same however it's chopped into blocks.
 5. No peak is missed, whether it's between samples, in any channel, or at an item's very end.
 6. A bad sample, rate, channel count or setting is refused and changes nothing. It never takes the
@@ -42,6 +40,7 @@
    the floor. Any other long, quiet stretch is a pause, but for the margin of 40 s and eight times.
 8. Steady background under the gate is a pause, and so are the pauses in quiet speech.
 9. An item that has a minute or more over the gate is measured by that alone.
+10. An item whose loudness is under -50 dB is never turned up.
 
 ## Other rules
 - An item's last part of 100 ms, if it's incomplete, counts for the peaks but not for the loudness or

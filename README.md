@@ -22,7 +22,8 @@ That meters quiet music with one click in it, for a target of -23 dB and a ceili
     sample peak   -6.02 dB
     gain          +2.94 dB, and the ceiling leaves it 10.13 dB short
 
-The other items are `interview` and `music`. `playout` reads any raw, interleaved 32-bit floats.
+The other items are `interview`, `music` and `dead`. `playout` reads any raw, interleaved 32-bit
+floats.
 
 ## Call it from C
 
@@ -49,6 +50,8 @@ bool find_gain(const float *samples, size_t count, double *gain_db) {
 
   if (suggested.ok.outcome.kind == loudness_Outcome_short_of_target) {
     printf("%.1f dB short of the target\n", suggested.ok.outcome.short_of_target);
+  } else if (suggested.ok.outcome.kind == loudness_Outcome_too_quiet) {
+    printf("too quiet, and %.1f dB under the target\n", suggested.ok.outcome.too_quiet);
   }
   *gain_db = suggested.ok.gain;  // Multiply the samples by pow(10, gain / 20).
   return true;
@@ -135,8 +138,15 @@ a peak between samples may read lower, by up to about 1.5 dB in white noise or c
 some room in your ceiling.
 
 **Gain** is the target less the loudness, but never more than would put the peak 0.01 dB under the
-ceiling. An item that's silent or under 400 ms is `unmeasured`, and is never turned up. A dead input
-with a click or a constant offset isn't silent, and can be turned up as far as the ceiling.
+ceiling. An item that's silent or under 400 ms is `unmeasured`, and is never turned up.
+
+**An item under -50 dB is never turned up** either, since it may be a dead input. If it's under the
+target, its gain is 0, or less if its peak needs that. Its outcome is `too_quiet`, which says how
+many dB under the target that gain leaves it. If it's at or over the target, it's treated as any
+other item is, and so is one at exactly -50 dB. The rule goes by the loudness alone, so it has two
+limits:
+- A real recording that's under -50 dB isn't turned up.
+- A dead input that reads -50 dB or louder, from its hum, a click or a larger offset, still is.
 
 ## What's proved
 
@@ -145,8 +155,11 @@ with a click or a constant offset isn't silent, and can be turned up as far as t
 - In every format, the sample peak is the level of the item's highest sample, in any channel and up
   to its very last one. The peak is the level of a height that's at least as great. How far the wave
   rises between samples is only tested, and so is the `log10` that turns a height into dB.
-- The gain takes the reading's loudness to the target, or else you're told how far short it falls,
-  and the peak is then within 0.011 dB of the ceiling. An unmeasured item is never turned up.
+- A reading that's unmeasured, or whose loudness is under -50 dB, is never turned up. It's
+  `too_quiet` exactly when its loudness is under both -50 dB and the target. What a dead input reads
+  is only tested.
+- The gain takes the reading's loudness to the target, or else you're told how far short it falls.
+  The peak is then within 0.011 dB of the ceiling, or the item is too quiet and its gain is 0.
 
 **Chopping** (chopping.stet)
 - Cutting a block of valid samples in two, anywhere, leaves exactly the same meter, and so any

@@ -8,6 +8,9 @@ import ./reading { Reading }
 // daemon multiplies the samples.
 export const ceiling_margin = 0.01
 
+// An item whose loudness is under this may be a dead input, so it's never turned up.
+const min_loudness_to_turn_up = -50.0
+
 // What the station wants, in dB. Each is from -70 to 0.
 pub data Goal { target: F64, ceiling: F64 }
 
@@ -18,6 +21,9 @@ pub type Outcome =
   | short_of_target(F64)
   // The item has no loudness, so the gain is 0, or less if its peak needs that.
   | unmeasured
+  // The item is under -50 dB, so the gain is 0, or less if its peak needs that. That leaves it this
+  // many dB under the target.
+  | too_quiet(F64)
 
 // `gain` is in dB, so the samples are to be multiplied by pow(10, gain / 20).
 pub data Suggestion { gain: F64, outcome: Outcome }
@@ -25,7 +31,8 @@ pub data Suggestion { gain: F64, outcome: Outcome }
 // `reading` is for one that no meter could have given.
 pub type BadRequest = target | ceiling | reading
 
-// Suggests the gain that takes an item nearest to the target without passing the ceiling.
+// Suggests the gain that takes an item nearest to the target without passing the ceiling, but
+// never turns up one that's under -50 dB.
 export fn suggest_gain(reading: Reading, goal: Goal) -> Suggestion fails BadRequest {
   spec has_good_target = -70.0 <= goal.target <= 0.0
   spec has_good_ceiling = -70.0 <= goal.ceiling <= 0.0
@@ -55,8 +62,13 @@ export fn suggest_gain(reading: Reading, goal: Goal) -> Suggestion fails BadRequ
     loudness + result.gain <= goal.target + 1e-9
   }
 
-  // The item reaches the target, or else the engineer is told how far short it is, and the peak
-  // leaves no room for more.
+  // An item is too quiet exactly when it's under both -50 dB and the target.
+  claim if succeeds and reading.loudness is some(loudness) {
+    (result.outcome is :too_quiet(_)) == (loudness < -50.0 and loudness < goal.target)
+  }
+
+  // The item reaches the target, or else the engineer is told how far short it is. Then the peak
+  // leaves no room for more, or the item is too quiet and is left as it is.
   claim if succeeds and reading.loudness is some(loudness) {
     match result.outcome {
       :on_target => (loudness + result.gain - goal.target).abs() <= 1e-9
@@ -64,6 +76,10 @@ export fn suggest_gain(reading: Reading, goal: Goal) -> Suggestion fails BadRequ
         and (loudness + result.gain + shortfall - goal.target).abs() <= 1e-9
         and reading.peak is some(peak)
         and peak + result.gain >= goal.ceiling - 0.011
+      :too_quiet(shortfall) => shortfall > 0.0
+        and (loudness + result.gain + shortfall - goal.target).abs() <= 1e-9
+        and (result.gain == 0.0
+          or (reading.peak is some(peak) and peak + result.gain >= goal.ceiling - 0.011))
       :unmeasured => false
     }
   }
@@ -86,6 +102,11 @@ export fn suggest_gain(reading: Reading, goal: Goal) -> Suggestion fails BadRequ
   loudness = reading.loudness
     else return Suggestion { gain: min(allowed, 0.0), outcome: :unmeasured }
   wanted = goal.target - loudness
+
+  if loudness < min_loudness_to_turn_up and wanted > 0.0 {
+    gain = min(allowed, 0.0)
+    return Suggestion { gain, outcome: :too_quiet(wanted - gain) }
+  }
 
   if wanted <= allowed { return Suggestion { gain: wanted, outcome: :on_target } }
   Suggestion { gain: allowed, outcome: :short_of_target(wanted - allowed) }

@@ -29,6 +29,36 @@ test "an item with no loudness is only ever turned down" {
     == Suggestion { gain: -1.01, outcome: :unmeasured }
 }
 
+fn is_too_quiet(suggestion: Suggestion, gain: F64, shortfall: F64) -> Bool {
+  suggestion.gain.is_near(gain, 1e-9)
+    and suggestion.outcome is :too_quiet(by)
+    and by.is_near(shortfall, 0.01)
+}
+
+test "an item at exactly -50 dB is turned up, and one under that is too quiet" {
+  expect suggest_gain(reading_with(-50.0, -35.0), station)
+    == Suggestion { gain: 27.0, outcome: :on_target }
+  expect is_too_quiet(suggest_gain(reading_with(-50.1, -35.0), station), 0.0, 27.1)
+}
+
+test "an item that's too quiet is still turned down if its peak needs that" {
+  expect is_too_quiet(suggest_gain(reading_with(-55.0, 0.0), station), -1.01, 33.01)
+}
+
+test "an item under -50 dB isn't too quiet if it's at or over the target" {
+  faint = reading_with(-55.0, -40.0)
+  expect suggest_gain(faint, Goal { ..station, target: -60.0 })
+    == Suggestion { gain: -5.0, outcome: :on_target }
+  expect suggest_gain(faint, Goal { ..station, target: -55.0 })
+    == Suggestion { gain: 0.0, outcome: :on_target }
+  expect is_too_quiet(suggest_gain(faint, Goal { ..station, target: -54.0 }), 0.0, 1.0)
+
+  // It's the ceiling that takes this one under the target.
+  clicked = suggest_gain(reading_with(-55.0, 0.0), Goal { ..station, target: -55.0 })
+  expect clicked.gain == -1.01
+  expect clicked.outcome is :short_of_target(shortfall) and shortfall.is_near(1.01, 1e-9)
+}
+
 test "bad settings and impossible readings are refused" {
   good = reading_with(-30.0, -12.0)
   bad_setting = each(F64.nan(), 23.0, 0.01, -70.01)
@@ -53,7 +83,12 @@ test "a minute of a dead input's offset or hum isn't turned up" {
     each((List.filled(60 * 8_000, F32(0.01)), -63.15), (tone(50.0, -50.525, 60.0, 8_000), -55.0))
   reading = measure(samples)
   expect is_about(reading.loudness, loudness, 0.01)
-  expect suggest_gain(reading, station).gain == 0.0
+  expect is_too_quiet(suggest_gain(reading, station), 0.0, station.target - loudness)
+}
+
+test "a minute of digital silence is unmeasured, and not too quiet" {
+  expect suggest_gain(measure(silence(60.0, 8_000)), station)
+    == Suggestion { gain: 0.0, outcome: :unmeasured }
 }
 
 test "the faintest and the loudest audio get a suggestion" {
@@ -109,7 +144,7 @@ test "measured again after its gain, an item is where it was said to be" (
   factor = F32(amplitude(suggestion.gain))
   after = measure(samples.map(sample => sample * factor))
 
-  shortfall = if suggestion.outcome is :short_of_target(by) { by } else { 0.0 }
+  shortfall = if suggestion.outcome is :short_of_target(by) | :too_quiet(by) { by } else { 0.0 }
   expect after.peak is some(peak) and peak <= goal.ceiling
   expect is_about(after.loudness, goal.target - shortfall, 0.001)
 }

@@ -12,7 +12,7 @@ $compile hosts/c/test_quiet_speech.c dist/c/libloudness.a -lm -o dist/test_quiet
 dist/test_meter
 dist/test_quiet_speech
 
-for item in interview music archive; do
+for item in interview music archive dead; do
   echo "== $item"
   dist/synthesize $item | dist/playout 48000 mono -23 -1
 done > dist/playout.txt

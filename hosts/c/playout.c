@@ -80,6 +80,9 @@ static void print_suggestion(loudness_Suggestion suggestion) {
     case loudness_Outcome_unmeasured:
       puts("too short or too quiet to measure");
       break;
+    case loudness_Outcome_too_quiet:
+      printf("too quiet, and left %.2f dB under the target\n", suggestion.outcome.too_quiet);
+      break;
   }
 }
 

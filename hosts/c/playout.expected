@@ -16,6 +16,12 @@ range          6.80 dB
 peak          -3.95 dB
 sample peak   -6.02 dB
 gain          +2.94 dB, and the ceiling leaves it 10.13 dB short
+== dead
+loudness     -63.26 dB
+range          none
+peak         -38.87 dB
+sample peak  -40.00 dB
+gain          +0.00 dB, too quiet, and left 40.26 dB under the target
 == nothing
 loudness       none
 range          none

@@ -33,11 +33,22 @@ static double archive(double time) {
   return frame == RATE || frame == RATE + 1 ? 0.5 : 0.05 * music(time);
 }
 
+// A dead input, with nothing on it but an offset of 1%.
+static double dead(double time) {
+  (void)time;
+  return 0.01;
+}
+
 static const struct {
   const char *name;
   double (*sample_at)(double time);
   long seconds;
-} items[] = {{"interview", interview, 180}, {"music", music, 40}, {"archive", archive, 40}};
+} items[] = {
+  {"interview", interview, 180},
+  {"music", music, 40},
+  {"archive", archive, 40},
+  {"dead", dead, 60},
+};
 
 int main(int argc, char **argv) {
   for (size_t i = 0; argc == 2 && i < sizeof items / sizeof *items; i++) {
@@ -50,6 +61,6 @@ int main(int argc, char **argv) {
     return fflush(stdout) != 0;
   }
 
-  fputs("usage: synthesize interview|music|archive > ITEM.f32\n", stderr);
+  fputs("usage: synthesize interview|music|archive|dead > ITEM.f32\n", stderr);
   return 2;
 }

@@ -17,6 +17,11 @@ static void expect(bool is_true, const char *what, int line) {
 
 enum { RATE = 48000, SECOND = 2 * RATE, ITEM = 5 * SECOND + 777, THREADS = 4 };
 
+// The daemon relies on these numbers, so a new case goes last.
+_Static_assert(loudness_Outcome_on_target == 0 && loudness_Outcome_short_of_target == 1 &&
+                   loudness_Outcome_unmeasured == 2 && loudness_Outcome_too_quiet == 3,
+               "an outcome's number has changed");
+
 static const loudness_Speaker stereo[] = {loudness_Speaker_left, loudness_Speaker_right};
 
 static loudness_Meter new_meter(int64_t rate, const loudness_Speaker *speakers, size_t channels) {

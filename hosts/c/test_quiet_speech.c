@@ -94,6 +94,7 @@ static Answer measure(const Part *parts) {
   require(suggested.kind == loudness_SuggestionOrBadRequest_ok, "no gain was suggested");
 
   loudness_Outcome outcome = suggested.ok.outcome;
+  require(outcome.kind != loudness_Outcome_too_quiet, "an item was too quiet");
   double shortfall = outcome.kind == loudness_Outcome_short_of_target ? outcome.short_of_target : 0;
   return (Answer){reading.loudness.value, reading.range.value, suggested.ok.gain, shortfall};
 }
