@@ -162,9 +162,9 @@ static void test_the_largest_format_at_its_loudest(void) {
 }
 
 static void test_a_number_that_is_no_speaker(void) {
-  loudness_Speaker wrong = 200;
-  loudness_SpeakerSlice layout = {&wrong, 1};
-  EXPECT(loudness_TRY(NULL, loudness_Meter_new(RATE, layout)) != loudness_RETURNED);
+  loudness_Speaker speakers[] = {1, 7};
+  loudness_SpeakerSlice layout = {speakers, 2};
+  EXPECT(loudness_Meter_new(RATE, layout).kind == loudness_MeterOrBadFormat_failed);
 }
 
 int main(void) {
