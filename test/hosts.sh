@@ -3,6 +3,11 @@
 set -eu
 
 stet build --lib c loudness.stet -o dist/c
+
+# An argument that fails its type's test aborts the daemon before the library's own code runs, where
+# `must not panic` can't see it. So no export may have such a test. The header lists any that do.
+if grep 'may stop: .*entry point' dist/c/loudness.h; then exit 1; fi
+
 compile="cc -O2 -Wall -Wextra -Werror -Idist/c"
 $compile hosts/c/playout.c dist/c/libloudness.a -o dist/playout
 $compile hosts/c/synthesize.c -lm -o dist/synthesize

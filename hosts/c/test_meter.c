@@ -167,6 +167,43 @@ static void test_a_number_that_is_no_speaker(void) {
   EXPECT(loudness_Meter_new(RATE, layout).kind == loudness_MeterOrBadFormat_failed);
 }
 
+enum { ACCEPTED = -1 };
+
+// Returns the number of the reason, or ACCEPTED.
+static int refusal_of(int64_t rate, const loudness_Speaker *speakers, size_t channels) {
+  loudness_MeterOrBadFormat made =
+      loudness_Meter_new(rate, (loudness_SpeakerSlice){speakers, channels});
+  if (made.kind == loudness_MeterOrBadFormat_failed) return made.failed;
+  loudness_drop_Meter(&made.ok);
+  return ACCEPTED;
+}
+
+// Puts each byte in each channel of a layout. The reasons are written as the daemon knows them.
+static void try_every_speaker(int64_t rate, size_t channels) {
+  loudness_Speaker speakers[300];
+  for (size_t i = 0; i < channels; i++) speakers[i] = i % 7;
+
+  int format = rate < 8000 || rate > 768000 ? 0 : channels < 1 || channels > 64 ? 1 : ACCEPTED;
+  EXPECT(refusal_of(rate, speakers, channels) == format);
+  for (size_t at = 0; at < channels; at++) {
+    for (int number = 0; number <= 255; number++) {
+      speakers[at] = number;
+      int expected = format == ACCEPTED && number > 6 ? 2 : format;
+      EXPECT(refusal_of(rate, speakers, channels) == expected);
+    }
+    speakers[at] = at % 7;
+  }
+}
+
+static void test_that_every_format_gets_an_answer(void) {
+  int64_t rates[] = {INT64_MIN, -RATE, 0, 7999, 8000, 768001, INT64_MAX};
+  for (size_t i = 0; i < sizeof rates / sizeof *rates; i++) {
+    for (size_t channels = 0; channels <= 65; channels++) try_every_speaker(rates[i], channels);
+    try_every_speaker(rates[i], 256 + 2);
+  }
+  try_every_speaker(768000, 2);
+}
+
 int main(void) {
   test_chopping_on_several_threads();
   test_that_applied_gain_stays_under_the_ceiling();
@@ -174,5 +211,6 @@ int main(void) {
   test_subnormal_samples();
   test_the_largest_format_at_its_loudest();
   test_a_number_that_is_no_speaker();
+  test_that_every_format_gets_an_answer();
   return 0;
 }
