@@ -22,9 +22,6 @@
 - **Should a soft guest be measured along with a louder host?** A guest who's more than 10 dB under
   40 s of the host can't be told from far-off talk, and is a pause. I've taken rule 7 to mean that a
   jingle doesn't change that. Measuring every voice after a jingle would let far-off talk in too.
-- **Should a speaker number that isn't in the header be refused?** It aborts the daemon, unless the
-  call is inside `loudness_TRY`. Refusing it means passing the layout as plain bytes, which changes
-  the C interface. That's worth it if the daemon takes those numbers straight from a file.
 
 ## Rules that must always hold
 1. Long pauses in an interview never get the voices turned up.
@@ -33,8 +30,8 @@
    and rule 10 leave one there. Otherwise the gain takes it to the target.
 4. The same audio reads the same however it's chopped into blocks.
 5. No peak is missed, whether it's between samples, in any channel, or at an item's very end.
-6. A bad sample, rate, channel count or setting is refused and changes nothing. It never takes the
-   daemon off the air.
+6. A bad sample, rate, channel count, speaker or setting is refused and changes nothing. No rate or
+   layout that a file can name takes the daemon off the air, though running out of memory may.
 7. A short jingle or a bang never gets a long stretch of speech set aside as a pause. Loud parts of
    30 s or less are measured along with ten times as long of speech, for loudness and range, down to
    the floor. Any other long, quiet stretch is a pause, but for the margin of 40 s and eight times.

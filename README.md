@@ -34,7 +34,7 @@ floats.
 // Returns false if the item can't be metered.
 bool find_gain(const float *samples, size_t count, double *gain_db) {
   loudness_Speaker stereo[] = {loudness_Speaker_left, loudness_Speaker_right};
-  loudness_MeterOrBadFormat made = loudness_Meter_new(48000, (loudness_SpeakerSlice){stereo, 2});
+  loudness_MeterOrBadFormat made = loudness_Meter_new(48000, (loudness_Bytes){stereo, 2});
   if (made.kind != loudness_MeterOrBadFormat_ok) return false;
 
   // Make this call for each block, as it's decoded.
@@ -61,13 +61,18 @@ bool find_gain(const float *samples, size_t count, double *gain_db) {
 - Keep one meter for each item. Meters share nothing, but don't use one on two threads at once.
 - The rate is from 8,000 to 768,000 Hz, with 1 to 64 channels. The target and the ceiling are from
   -70 to 0 dB.
+- A layout has a byte for each channel, which can come straight from a file. The speakers are the
+  header's `loudness_Speaker_` constants, from 0 to 6, and any other byte is refused. If a file's
+  numbers are wider, pass 255 for any that doesn't fit, since C would turn 257 into 1.
+- A format with several faults is refused for its `sample_rate` first, then its `channel_count`, then
+  its `speaker`.
 - Samples are interleaved floats, with full scale at 1. A block can have any size, and may end in the
   middle of a frame. A block with a NaN, or a sample beyond ±1000, is refused whole.
 - A reading is of the audio so far, as if it ended there, so take the gain from a whole item's. It's
   plain data, which you can store and use again with another target.
 - Only `loudness_Meter_new` allocates: about 165 KB, plus 100 ms of samples. It aborts the process
-  if memory runs out, or if a speaker isn't one of the header's constants, unless you call it inside
-  `loudness_TRY`. An hour of 48 kHz stereo takes about 3 s on one core of a recent server.
+  if memory runs out, unless you call it inside `loudness_TRY`. An hour of 48 kHz stereo takes about
+  3 s on one core of a recent server.
 
 ## How it measures
 
@@ -186,15 +191,16 @@ limits:
   bands that those lengths are counted in, which the claims share with the code.
 
 **Refusals and crashes** (loudness.stet, gain.stet)
-- A format is refused exactly when its rate or its number of channels is out of range.
+- A format is refused exactly when its rate, its number of channels or a speaker is out of range,
+  and the reason is the first of those that's wrong.
 - A block is refused exactly when it has a bad sample. You're told the first, and the meter is
   unchanged.
 - A gain is refused exactly when a setting is out of range, or the reading has a loudness or a peak
   that's NaN or beyond ±1000 dB, or a loudness but no peak. That a meter's own reading is never like
   that is only tested.
-- The library's code never panics, and no index or integer goes out of range. That leaves out the two
-  aborts of `loudness_Meter_new`, above. Adding a block and taking a reading always finish, and never
-  allocate.
+- The library's code never panics, and no index or integer goes out of range. That leaves out running
+  out of memory, and the generated C that takes each call. That no rate or layout makes that C abort
+  is only tested. Adding a block and taking a reading always finish, and never allocate.
 
 ## What's only tested
 
@@ -203,8 +209,8 @@ accuracy are tested too, and not proved. The peak finder is compared with a plai
 the whole method from the steps' powers to the loudness and the range (plain_meter.tests). Generated
 interviews, with jingles, bangs, shouts, softer voices and pauses, are compared with the plain
 average of all but their pauses. Items are measured again after their gain is applied. test/hosts.sh
-runs the C callers, with several threads, long talks under a jingle or a bang, an hour-long pause and
-the largest format.
+runs the C callers, with several threads, long talks under a jingle or a bang, an hour-long pause, the
+largest format, and every byte as the speaker of every channel.
 
 All the test audio is synthesized (signals.tests and hosts/c/). It has sines, clicks and chords. The
 voices are a 140 Hz buzz in even syllables, and four talkers whose phrases and syllables vary at

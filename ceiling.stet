@@ -23,12 +23,7 @@ spec fn is_level_of(level: F64?, height: F32) -> Bool {
 
 // In any format, the sample peak is the level of an item's highest sample. The peak is the level of
 // a height that's no lower, and the gain keeps it under the ceiling.
-pub fn no_sample_is_missed(
-  rate: Int,
-  layout: [Speaker],
-  item: [F32],
-  goal: Goal,
-) -> ProofOnly<Bool> {
+pub fn no_sample_is_missed(rate: Int, layout: [u8], item: [F32], goal: Goal) -> ProofOnly<Bool> {
   claim if succeeds { result }
 
   var meter = Meter.new(rate, layout)

@@ -73,7 +73,7 @@ test "bad settings and impossible readings are refused" {
 
 // Every channel gets the same samples.
 fn measure(samples: [F32], layout: [Speaker] = [:mono]) -> Reading {
-  var meter = Meter.new(8_000, layout)
+  var meter = Meter.new(8_000, layout.map(speaker => u8(Int(speaker))))
   for sample in samples { meter.add(List.filled(layout.size, sample)) }
   meter.reading()
 }

@@ -30,7 +30,11 @@ pub table Speaker | weight: F64 {
   right_surround  | 1.41
 }
 
-pub type BadFormat = sample_rate | channel_count
+// The speakers are numbered from 0 up to this one. Exporting it puts their names in the C header.
+export const last_speaker = Speaker.right_surround
+
+// Where several things are wrong, the reason is the first of these.
+pub type BadFormat = sample_rate | channel_count | speaker
 
 // `index` is the block's first sample that's NaN or beyond max_sample.
 pub data BadSample { index: Size }
@@ -73,20 +77,30 @@ pub type Meter {
   claim @next_channel < @channels.size and @next_frame < @step_frames
   claim every channel in @channels { channel.step.size == @step_frames }
 
-// Begins an item. `layout` has each channel's speaker, in the order of a frame's samples.
-export fn Meter.new(sample_rate: Int, layout: [Speaker]) -> Meter fails BadFormat {
-  claim succeeds == (8_000 <= sample_rate <= 768_000 and 1 <= layout.size <= 64)
-  claim if fails :sample_rate { not 8_000 <= sample_rate <= 768_000 }
-  claim if fails :channel_count { not 1 <= layout.size <= 64 }
+// Begins an item. `layout` has the number of each channel's Speaker, in the order of a frame's
+// samples. They're plain bytes so that an unknown one can be refused, where a bad Speaker from C
+// would abort the call.
+export fn Meter.new(sample_rate: Int, layout: [u8]) -> Meter fails BadFormat {
+  spec has_good_rate = 8_000 <= sample_rate <= 768_000
+  spec has_good_count = 1 <= layout.size <= 64
+  spec has_good_speakers = layout.all(number => number <= 6)
+
+  // Only a bad format is refused, and the refusal names the first part that's bad.
+  claim succeeds == (has_good_rate and has_good_count and has_good_speakers)
+  claim if fails :sample_rate { not has_good_rate }
+  claim if fails :channel_count { has_good_rate and not has_good_count }
+  claim if fails :speaker { has_good_rate and has_good_count and not has_good_speakers }
+
   claim if succeeds {
     every index in 0..result.channels.size { result.height_in(index) == 0.0 }
   }
 
   rate = SampleRate.of(sample_rate) else fail :sample_rate
   if not 1 <= layout.size <= max_channels { fail :channel_count }
+  if layout.any(number => number > Int(last_speaker)) { fail :speaker }
 
   step_frames = rate / steps_per_second
-  channels = layout.map(speaker => Channel.new(speaker, rate, step_frames))
+  channels = layout.map(number => Channel.new(Speaker.all[number], rate, step_frames))
   Meter { channels, windows: Windows.new(), step_frames }
 }
 

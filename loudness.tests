@@ -4,8 +4,10 @@ import ./signals { interleave, is_about, noise, silence, steps_of, tone, voice }
 // Most tests use the lowest rate, to be quick.
 const rate = 8_000
 
+fn numbers_of(layout: [Speaker]) -> List<u8> { layout.map(speaker => u8(Int(speaker))) }
+
 fn meter_of(samples: [F32], layout: [Speaker] = [:mono], sample_rate: Int = rate) -> Meter {
-  var meter = Meter.new(sample_rate, layout)
+  var meter = Meter.new(sample_rate, numbers_of(layout))
   meter.add(samples)
   meter
 }
@@ -154,7 +156,7 @@ test "speech under a bang is found in any channel that's heard, and only there" 
 
 // Four answers of 8 s, each after a pause.
 fn interview(pause: [F32]) -> Meter {
-  var meter = Meter.new(rate, [:mono])
+  var meter = meter_of([])
   answer = voice(-14.0, 8.0, rate)
   for _ in 0..4 {
     meter.add(pause)
@@ -177,7 +179,7 @@ test "the same audio reads the same however it's chopped" (sizes: List<u8>, seed
   set_time_limit(120s)
   layout: List<Speaker> = [:left, :right, :center]
   samples = noise(-10.0, 9.7, rate, seed)
-  var meter = Meter.new(rate, layout), at = 0
+  var meter = meter_of([], layout), at = 0
   for size in sizes {
     end = min(at + Int(size) * Int(size) / 8, samples.size)
     meter.add(samples[at..end])
@@ -190,9 +192,21 @@ test "the same audio reads the same however it's chopped" (sizes: List<u8>, seed
 }
 
 test "a format that can't be measured is refused" {
-  expect Meter.new(each(Int.min_value(), 0, 7_999, 768_001), [:mono]) fails :sample_rate
-  expect Meter.new(48_000, List.filled(each(0, 65), Speaker.left)) fails :channel_count
-  expect Meter.new(48_000, List.filled(64, Speaker.left)) succeeds
+  expect Meter.new(each(Int.min_value(), 0, 7_999, 768_001), [0]) fails :sample_rate
+  expect Meter.new(48_000, List.filled(each(0, 65), u8(1))) fails :channel_count
+  expect Meter.new(48_000, List.filled(64, u8(1))) succeeds
+}
+
+test "a number that's no speaker is refused, wherever it is" {
+  unknown = u8(each(7..=255))
+  expect Meter.new(48_000, [1, unknown]) fails :speaker
+  expect Meter.new(48_000, List.filled(63, u8(1)) + [unknown]) fails :speaker
+  expect Meter.new(48_000, [0, 1, 2, 3, 4, 5, 6]) succeeds
+}
+
+test "the reason is the rate first, then the number of channels, then the speaker" {
+  expect Meter.new(7_999, List.filled(each(1, 65), u8(7))) fails :sample_rate
+  expect Meter.new(48_000, List.filled(65, u8(7))) fails :channel_count
 }
 
 test "a block with a bad sample changes nothing" {

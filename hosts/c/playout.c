@@ -21,13 +21,13 @@ static const struct {
 };
 
 // Returns no speakers for a name that isn't known.
-static loudness_SpeakerSlice find_layout(const char *name) {
+static loudness_Bytes find_layout(const char *name) {
   for (size_t i = 0; i < sizeof layouts / sizeof *layouts; i++) {
     if (strcmp(name, layouts[i].name) == 0) {
-      return (loudness_SpeakerSlice){layouts[i].speakers, layouts[i].channels};
+      return (loudness_Bytes){layouts[i].speakers, layouts[i].channels};
     }
   }
-  return (loudness_SpeakerSlice){NULL, 0};
+  return (loudness_Bytes){NULL, 0};
 }
 
 // These two return a value that the library refuses if the text isn't a number.

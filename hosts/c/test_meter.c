@@ -21,11 +21,19 @@ enum { RATE = 48000, SECOND = 2 * RATE, ITEM = 5 * SECOND + 777, THREADS = 4 };
 _Static_assert(loudness_Outcome_on_target == 0 && loudness_Outcome_short_of_target == 1 &&
                    loudness_Outcome_unmeasured == 2 && loudness_Outcome_too_quiet == 3,
                "an outcome's number has changed");
+_Static_assert(loudness_BadFormat_sample_rate == 0 && loudness_BadFormat_channel_count == 1 &&
+                   loudness_BadFormat_speaker == 2,
+               "a reason's number has changed");
+_Static_assert(loudness_Speaker_mono == 0 && loudness_Speaker_left == 1 &&
+                   loudness_Speaker_right == 2 && loudness_Speaker_center == 3 &&
+                   loudness_Speaker_low_frequency == 4 && loudness_Speaker_left_surround == 5 &&
+                   loudness_Speaker_right_surround == 6,
+               "a speaker's number has changed");
 
 static const loudness_Speaker stereo[] = {loudness_Speaker_left, loudness_Speaker_right};
 
 static loudness_Meter new_meter(int64_t rate, const loudness_Speaker *speakers, size_t channels) {
-  loudness_SpeakerSlice layout = {speakers, channels};
+  loudness_Bytes layout = {speakers, channels};
   loudness_MeterOrBadFormat made = loudness_Meter_new(rate, layout);
   EXPECT(made.kind == loudness_MeterOrBadFormat_ok);
   return made.ok;
@@ -161,34 +169,38 @@ static void test_the_largest_format_at_its_loudest(void) {
   EXPECT(is_about(reading.peak, 60, 0.03));
 }
 
-static void test_a_number_that_is_no_speaker(void) {
-  loudness_Speaker speakers[] = {1, 7};
-  loudness_SpeakerSlice layout = {speakers, 2};
-  EXPECT(loudness_Meter_new(RATE, layout).kind == loudness_MeterOrBadFormat_failed);
-}
-
 enum { ACCEPTED = -1 };
 
 // Returns the number of the reason, or ACCEPTED.
 static int refusal_of(int64_t rate, const loudness_Speaker *speakers, size_t channels) {
-  loudness_MeterOrBadFormat made =
-      loudness_Meter_new(rate, (loudness_SpeakerSlice){speakers, channels});
+  loudness_MeterOrBadFormat made = loudness_Meter_new(rate, (loudness_Bytes){speakers, channels});
   if (made.kind == loudness_MeterOrBadFormat_failed) return made.failed;
   loudness_drop_Meter(&made.ok);
   return ACCEPTED;
 }
 
-// Puts each byte in each channel of a layout. The reasons are written as the daemon knows them.
+static void test_a_number_that_is_no_speaker(void) {
+  loudness_Speaker speakers[64] = {0};
+  for (int number = 7; number <= 255; number++) {
+    EXPECT(refusal_of(RATE, (loudness_Speaker[]){1, number}, 2) == loudness_BadFormat_speaker);
+    speakers[63] = number;
+    EXPECT(refusal_of(RATE, speakers, 64) == loudness_BadFormat_speaker);
+  }
+}
+
+// Puts each byte in each channel of a layout.
 static void try_every_speaker(int64_t rate, size_t channels) {
   loudness_Speaker speakers[300];
-  for (size_t i = 0; i < channels; i++) speakers[i] = i % 7;
+  for (size_t i = 0; i < sizeof speakers; i++) speakers[i] = i % 7;
 
-  int format = rate < 8000 || rate > 768000 ? 0 : channels < 1 || channels > 64 ? 1 : ACCEPTED;
+  int format = rate < 8000 || rate > 768000    ? loudness_BadFormat_sample_rate
+               : channels < 1 || channels > 64 ? loudness_BadFormat_channel_count
+                                               : ACCEPTED;
   EXPECT(refusal_of(rate, speakers, channels) == format);
   for (size_t at = 0; at < channels; at++) {
     for (int number = 0; number <= 255; number++) {
       speakers[at] = number;
-      int expected = format == ACCEPTED && number > 6 ? 2 : format;
+      int expected = format == ACCEPTED && number > 6 ? loudness_BadFormat_speaker : format;
       EXPECT(refusal_of(rate, speakers, channels) == expected);
     }
     speakers[at] = at % 7;

@@ -54,7 +54,7 @@ static void require(bool is_true, const char *what) {
 
 static loudness_Meter new_meter(void) {
   loudness_Speaker mono = loudness_Speaker_mono;
-  loudness_MeterOrBadFormat made = loudness_Meter_new(RATE, (loudness_SpeakerSlice){&mono, 1});
+  loudness_MeterOrBadFormat made = loudness_Meter_new(RATE, (loudness_Bytes){&mono, 1});
   require(made.kind == loudness_MeterOrBadFormat_ok, "the format was refused");
   return made.ok;
 }
