@@ -12,13 +12,16 @@ None.
      that passes for speech (rule 8). Short is under 40 s without its breaths, which can be about
      55 s with them, or 80 s under a louder part.
    - A pause's edges count as up to 0.3 s of silence in the programme.
-2. The suggested gain never pushes a measured peak over my ceiling.
+2. The suggested gain never pushes a measured peak over my ceiling. Nor does a ride, at a point or
+   between two.
 3. I'm told whenever any measured item is left under the target, and by how much. Only the ceiling
-   and rule 10 leave one there. Otherwise the gain takes it to the target.
-4. The same audio reads the same however it's chopped into blocks.
+   and rule 10 leave one there. Otherwise the single gain takes it to the target. A ride tells me how
+   far from the target it leaves each point that isn't a pause.
+4. The same audio reads the same, and gets the same ride, however it's chopped into blocks. Asking
+   for a ride changes nothing.
 5. No peak is missed, whether it's between samples, in any channel, or at an item's very end.
-6. A bad sample, rate, channel count, speaker or setting is refused and changes nothing. No rate or
-   layout that a file can name takes the daemon off the air, though running out of memory may.
+6. A bad sample, rate, channel count, speaker, length or setting is refused and changes nothing. No
+   rate or layout that a file can name takes the daemon off the air, though running out of memory may.
 7. Loud parts of 30 s or less, such as a jingle or a bang, are measured along with ten times as long
    of speech, for loudness and range, down to the floor. There's a margin, up to 40 s and down to
    eight times, and past that the quiet stretch is a pause. The limits are:
@@ -33,7 +36,11 @@ None.
    - So can up to a third of a drone, or of other noise in a very narrow band, and a trace of rumble.
    - The first 0.4 s of a steady sound that breaks into speech counts as speech, or as a loud part.
 9. An item that has a minute or more over the gate is measured by that alone.
-10. An item whose loudness is under -50 dB is never turned up.
+10. An item whose loudness is under -50 dB is never turned up, and isn't ridden.
+11. A ride never moves more than 3 dB in a second, which is ten of the meter's steps.
+12. However long a pause lasts, a ride never lifts it above what the programme on either side of it
+    wants.
+13. Adding a block never allocates, even for a ride.
 
 ## Other rules
 - An item's last part of 100 ms, if it's incomplete, counts for the peaks but not for the loudness or
@@ -44,3 +51,8 @@ None.
 - An unmeasured item is still turned down if its peak is over the ceiling.
 - A stored reading is refused if its loudness or peak is NaN or beyond ±1000 dB, or if it has a
   loudness but no peak.
+- An item's longest length is in true seconds, at its sample rate. Half a frame at its end counts as
+  a frame, both for that length and for where its ride ends.
+- A ride takes two seconds' peaks to overlap by 16 samples on each side of a point, which is 2 ms at
+  most.
+- `playout` rides an item of up to a day. If a ride is refused, it prints no report.
