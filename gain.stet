@@ -9,7 +9,7 @@ import ./reading { Reading }
 export const ceiling_margin = 0.01
 
 // An item whose loudness is under this may be a dead input, so it's never turned up.
-const min_loudness_to_turn_up = -50.0
+pub const min_loudness_to_turn_up = -50.0
 
 // What the station wants, in dB. Each is from -70 to 0.
 pub data Goal { target: F64, ceiling: F64 }
@@ -96,8 +96,13 @@ export fn suggest_gain(reading: Reading, goal: Goal) -> Suggestion fails BadRequ
   if not is_setting(goal.ceiling) { fail :ceiling }
   if not is_possible(reading) { fail :reading }
 
+  single_gain(reading, goal)
+}
+
+// Decides for a reading and a goal that are known to be good.
+pub fn single_gain(reading: Reading, goal: Goal) -> Suggestion {
   peak = reading.peak else return Suggestion { gain: 0.0, outcome: :unmeasured }
-  allowed = goal.ceiling - ceiling_margin - peak
+  allowed = goal.most_gain_for(peak)
 
   loudness = reading.loudness
     else return Suggestion { gain: min(allowed, 0.0), outcome: :unmeasured }
@@ -111,6 +116,8 @@ export fn suggest_gain(reading: Reading, goal: Goal) -> Suggestion fails BadRequ
   if wanted <= allowed { return Suggestion { gain: wanted, outcome: :on_target } }
   Suggestion { gain: allowed, outcome: :short_of_target(wanted - allowed) }
 }
+
+pub fn Goal.most_gain_for(self, peak: F64) -> F64 { @ceiling - ceiling_margin - peak }
 
 // The claims have their own limit, so that a slip in is_possible can't change them too.
 spec fn is_level_or_none(level: F64?) -> Bool { -1000.0 <= (level else 0.0) <= 1000.0 }
