@@ -60,7 +60,7 @@ fn Channel.new(speaker: Speaker, rate: SampleRate, step_frames: Size) -> Channel
 fn Channel.measure_step(edit self) -> Step {
   claim @peaks.found.sample == max(old @peaks.found.sample, height_of(@step))
 
-  @peaks.add(@step)
+  _ = @peaks.add(@step)
   @weighting.hear(@step).times(@speaker.weight)
 }
 

@@ -12,6 +12,9 @@ const taps = 32
 const kaiser_beta = 5.5
 const history = taps - 1
 
+// So a point isn't found until this many samples after it have been added.
+const lag = taps / 2
+
 // How many samples are interpolated side by side.
 const lanes = 64
 
@@ -84,11 +87,13 @@ pub fn Peaks.new() -> Peaks {
   Peaks {}
 }
 
-pub simd fn Peaks.add(edit self, samples: [F32]) {
+// Returns the highest of these samples, and of the points between samples that they complete.
+pub simd fn Peaks.add(edit self, samples: [F32]) -> F32 {
   proved require are_within(samples, 1000.0)
 
   claim @found.sample == max(old @found.sample, height_of(samples))
-  claim @found.wave >= old @found.wave
+  claim @found.wave == max(old @found.wave, result)
+  claim result >= height_of(samples)
 
   var row = [F32(0); history + lanes]
   var highest_sample = [F32(0); lanes], highest_between = [F32(0); lanes]
@@ -144,14 +149,17 @@ pub simd fn Peaks.add(edit self, samples: [F32]) {
     }
   }
 
+  var added = Heights {}
   for k in 0..lanes {
-    invariant 0.0 <= @found.sample <= @found.wave and @found.wave >= old @found.wave
-    invariant old @found.sample <= @found.sample <= max(old @found.sample, height_of(samples))
-    invariant every i in 0..k { highest_sample[i] <= @found.sample }
+    invariant 0.0 <= added.sample <= added.wave and added.sample <= height_of(samples)
+    invariant every i in 0..k { highest_sample[i] <= added.sample }
 
-    @found.sample = max(@found.sample, highest_sample[k])
-    @found.wave = max(@found.wave, max(highest_sample[k], highest_between[k]))
+    added.sample = max(added.sample, highest_sample[k])
+    added.wave = max(added.wave, max(highest_sample[k], highest_between[k]))
   }
+
+  @found = @found.highest(added)
+  added.wave
 }
 
 // A point that overflowed could become NaN, and then there'd be no peak.
@@ -171,9 +179,29 @@ pub fn Peaks.ending_with(self, last_samples: [F32]) -> Heights {
   claim result.wave >= result.sample and result.wave >= @found.wave
 
   var peaks = copy self
-  peaks.add(last_samples)
+  _ = peaks.add(last_samples)
 
   // The filters lag behind the samples, so silence has to push the last ones through.
-  peaks.add([F32(0); history])
+  _ = peaks.add([F32(0); history])
   peaks.found
+}
+
+// Returns the highest peak that's still to be found, if the channel ends after `last_samples`.
+pub fn Peaks.still_to_come(self, last_samples: [F32]) -> F32 {
+  proved require are_within(last_samples, 1000.0)
+
+  claim result >= height_of(last_samples)
+
+  Peaks { recent: @recent }.ending_with(last_samples).wave
+}
+
+// Returns the highest peak within `lag` samples of what's been added that isn't found yet. `next`
+// is what follows, and after that there's silence.
+pub fn Peaks.at_the_join(self, next: [F32]) -> F32 {
+  proved require are_within(next, 1000.0)
+
+  first = next.first_items(lag)
+  var padded = [F32(0); lag], peaks = copy self
+  padded[..first.size].copy_from(first)
+  peaks.add(padded)
 }

@@ -74,6 +74,27 @@ test "the vector code agrees with a plain loop, wherever the samples are cut" (
   )
   at = min(Int(cut), samples.size)
   var peaks = Peaks.new()
-  peaks.add(samples[..at])
+  _ = peaks.add(samples[..at])
   expect peaks.ending_with(samples[at..]) == plain_heights(samples)
+}
+
+test "adding samples returns their own peak, and not an earlier one" {
+  var peaks = Peaks.new()
+  expect peaks.add([F32(1)] + List.filled(40, F32(0))) == 1.0
+  expect decibels(peaks.add([F32(0.5), F32(0.5)] + List.filled(40, F32(0)))).is_near(-3.94, 0.02)
+  expect decibels(peaks.still_to_come([0.25, 0.25])).is_near(-9.96, 0.02)
+  expect peaks.still_to_come([]) == 0.0
+}
+
+test "a peak just before a join is found by the samples before it, or else at the join" {
+  early = each(0..40)
+  samples = List.filled(99 - early, F32(0)) + [F32(0.5), F32(0.5)] + List.filled(100, F32(0))
+  var peaks = Peaks.new()
+  found = peaks.add(samples[..100])
+  next = samples[100..].first_items(each(1, 16, 100))
+  expect decibels(max(found, peaks.at_the_join(next))).is_near(-3.94, 0.02)
+}
+
+test "a peak that's over 16 samples after a join isn't found there" {
+  expect Peaks.new().at_the_join(List.filled(16, F32(0)) + [F32(1)]) == 0.0
 }
