@@ -8,7 +8,7 @@ must not panic
 import ./gain { Goal, suggest_gain }  // This puts its exports in the C library too.
 import ./gating { pausing_keeps_the_loudness }
 import ./peaks { Heights, Peaks, are_within, height_of }
-import ./reading { Reading }
+import ./reading { Reading, decibels }
 import ./weighting { SampleRate, Step, Weighting, slices }
 import ./windows { Windows, steps_per_second }
 
@@ -206,8 +206,4 @@ fn Meter.heights(self) -> Heights {
   }
 
   heights
-}
-
-fn decibels(height: F32) -> F64? {
-  if height > 0.0 { 20.0 * F64(height).log10() } else { none }
 }

@@ -15,3 +15,7 @@ pub data Reading {
   // The same for the samples alone.
   sample_peak: F64?,
 }
+
+pub fn decibels(height: F32) -> F64? {
+  if height > 0.0 { 20.0 * F64(height).log10() } else { none }
+}

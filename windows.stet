@@ -9,7 +9,7 @@ import ./weighting { Step }
 pub const steps_per_second = 10
 
 // A window ends at every step.
-const loudness_steps = 4
+pub const loudness_steps = 4
 const range_steps = 30
 const kept_steps = range_steps
 
