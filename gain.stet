@@ -123,7 +123,7 @@ pub fn Goal.most_gain_for(self, peak: F64) -> F64 { @ceiling - ceiling_margin - 
 spec fn is_level_or_none(level: F64?) -> Bool { -1000.0 <= (level else 0.0) <= 1000.0 }
 
 // Nothing under -70 dB is measured, and a setting over full scale has probably lost its minus sign.
-fn is_setting(level: F64) -> Bool { -70.0 <= level <= 0.0 }
+pub fn is_setting(level: F64) -> Bool { -70.0 <= level <= 0.0 }
 
 // The daemon may have stored the reading, so it's checked again. The faintest float is -897 dB.
 fn is_possible(reading: Reading) -> Bool {

@@ -150,6 +150,9 @@ fn Gated.measured(self, gate: F64, quiet_speech: F64?) -> Tally {
   @total(0, max(@over_gate.size, band_of(gate * power)))
 }
 
+// Returns the least power that passes the loudness gate.
+pub fn Histogram.gate(self) -> F64 { edges[programme(@bands, loudness_gate).bands] }
+
 // Returns the measured windows' average power in dB, or none if no window was over the floor.
 pub fn Histogram.loudness(self) -> F64? {
   gated = @gated(loudness_gate)

@@ -1,14 +1,16 @@
 // Measures how loud a radio item is. README.md describes the method.
 
-part ceiling, chopping, long_pause
+part ceiling, chopping, long_pause, rides
 
 // A panic would take the daemon off the air.
 must not panic
 
-import ./gain { Goal, suggest_gain }  // This puts its exports in the C library too.
+import ./gain { Goal, is_setting, suggest_gain }  // This puts its exports in the C library too.
 import ./gating { pausing_keeps_the_loudness }
 import ./peaks { Heights, Peaks, are_within, height_of }
 import ./reading { Reading, decibels }
+import ./riding { Mark, Point, points_for }
+import ./timeline { StepPeaks, Timeline }
 import ./weighting { SampleRate, Step, Weighting, slices }
 import ./windows { Windows, steps_per_second }
 
@@ -33,8 +35,9 @@ pub table Speaker | weight: F64 {
 // The speakers are numbered from 0 up to this one. Exporting it puts their names in the C header.
 export const last_speaker = Speaker.right_surround
 
-// Where several things are wrong, the reason is the first of these.
-pub type BadFormat = sample_rate | channel_count | speaker
+// Where several things are wrong, the reason is the first of these. Only an item that's begun for a
+// ride has a length.
+pub type BadFormat = sample_rate | channel_count | speaker | length
 
 // `index` is the block's first sample that's NaN or beyond max_sample.
 pub data BadSample { index: Size }
@@ -56,12 +59,12 @@ fn Channel.new(speaker: Speaker, rate: SampleRate, step_frames: Size) -> Channel
   }
 }
 
-// Measures a full step, and returns this channel's share of what's heard.
-fn Channel.measure_step(edit self) -> Step {
+// Measures a full step, and returns this channel's share of what's heard, and its highest peak.
+fn Channel.measure_step(edit self) -> (Step, F32) {
   claim @peaks.found.sample == max(old @peaks.found.sample, height_of(@step))
 
-  _ = @peaks.add(@step)
-  @weighting.hear(@step).times(@speaker.weight)
+  height = @peaks.add(@step)
+  (@weighting.hear(@step).times(@speaker.weight), height)
 }
 
 // The meter for one item.
@@ -73,6 +76,9 @@ pub type Meter {
   // Where in the step the next sample goes.
   next_frame: Size = 0,
   next_channel: Size = 0,
+
+  // It's boxed so that an item with no ride doesn't carry room for one.
+  recording: Box<Recording>? = none,
 }
   claim @next_channel < @channels.size and @next_frame < @step_frames
   claim every channel in @channels { channel.step.size == @step_frames }
@@ -90,6 +96,7 @@ export fn Meter.new(sample_rate: Int, layout: [u8]) -> Meter fails BadFormat {
   claim if fails :sample_rate { not has_good_rate }
   claim if fails :channel_count { has_good_rate and not has_good_count }
   claim if fails :speaker { has_good_rate and has_good_count and not has_good_speakers }
+  claim never fails :length
 
   claim if succeeds {
     every index in 0..result.channels.size { result.height_in(index) == 0.0 }
@@ -168,9 +175,21 @@ fn Meter.finish_step(edit self) {
     @channels[index].peaks.found.sample == max(before.peaks.found.sample, height_of(before.step))
   }
 
-  var heard = Step {}
-  for edit channel in @channels { heard = heard.plus(channel.measure_step()) }
+  var heard = Step {}, peaks = StepPeaks {}
+  if @recording is some(recording) and recording.timeline.is_at_a_point() {
+    for channel in @channels {
+      peaks.at_join = max(peaks.at_join, channel.peaks.at_the_join(channel.step))
+    }
+  }
+
+  for edit channel in @channels {
+    (share, height) = channel.measure_step()
+    heard = heard.plus(share)
+    peaks.own = max(peaks.own, height)
+  }
+
   @windows.add_step(heard)
+  if edit @recording is some(recording) { recording.timeline.add_step(@windows.latest(), peaks) }
   (@next_frame, @next_channel) = (0, 0)
 }
 
@@ -201,9 +220,14 @@ fn Meter.heights(self) -> Heights {
     invariant every i in 0..index { @height_in(i) <= heights.sample }
     invariant heights.sample == 0.0 or any i in 0..index { @height_in(i) == heights.sample }
 
-    waiting = if index < @next_channel { @next_frame + 1 } else { @next_frame }
-    heights = heights.highest(channel.peaks.ending_with(channel.step[..waiting]))
+    heights = heights.highest(channel.peaks.ending_with(@waiting_in(index)))
   }
 
   heights
+}
+
+fn Meter.waiting_in(self, index: Size) -> [F32] {
+  require index < @channels.size
+
+  @channels[index].step[..if index < @next_channel { @next_frame + 1 } else { @next_frame }]
 }

@@ -90,20 +90,29 @@ pub fn Windows.add_step(edit self, step: Step) {
   push_front(edit @held, max(step.held, min_held))
   if @known < kept_steps { @known += 1 }
 
-  is_speech = syllables.is_speech(@powers, @held, loudness_steps)
-  if is_speech { @since_speech = 0 } else if @since_speech < kept_steps { @since_speech += 1 }
-
-  if @known >= loudness_steps {
-    average = mean(@powers[..loudness_steps])
-    is_tail = step.power < tail_ratio * average
-    @for_loudness.add(Window { power: average, is_speech, is_tail })
+  latest = @latest()
+  if latest.is_speech {
+    @since_speech = 0
+  } else if @since_speech < kept_steps {
+    @since_speech += 1
   }
+
+  if @known >= loudness_steps { @for_loudness.add(latest) }
 
   // A long window is speech if any short one in it is.
   if @known >= range_steps {
     has_speech = @since_speech <= range_steps - loudness_steps
     @for_range.add(Window { power: mean(@powers[..range_steps]), is_speech: has_speech })
   }
+}
+
+// Returns the window of the latest 400 ms.
+pub fn Windows.latest(self) -> Window {
+  claim identical(result, @short())
+
+  power = mean(@powers[..loudness_steps])
+  is_speech = syllables.is_speech(@powers, @held, loudness_steps)
+  Window { power, is_speech, is_tail: @powers[0] < tail_ratio * power }
 }
 
 fn push_front(edit values: [F64; kept_steps], newest: F64) {

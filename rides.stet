@@ -1,0 +1,66 @@
+// The meter's calls for a ride, which is a gain that moves through an item.
+
+part of loudness
+
+// An item that's to be ridden can last up to a day.
+export const max_ride_seconds = 86_400
+
+// The furthest that a ride can be let go from the item's base gain, in dB.
+export const max_reach = 30.0
+
+// What's kept of an item that was begun for a ride.
+type Recording { max_frames: Size, timeline: Timeline }
+
+// Point i is at frame i * frames_apart, and the last is the first that's at or past the item's end.
+pub data Ride { frames_apart: Int, points: List<Point> }
+
+// Where several things are wrong, the reason is the first of these.
+pub type BadRide = target | ceiling | reach | not_begun_for_ride | outran_length
+
+// Begins an item as Meter.new does, but so that it can be asked for a ride, for as long as it lasts
+// no more than `max_seconds`.
+export fn Meter.new_for_ride(sample_rate: Int, layout: [u8], max_seconds: Int) -> Meter
+    fails BadFormat {
+  var meter = Meter.new(sample_rate, layout)
+  if not 1 <= max_seconds <= max_ride_seconds { fail :length }
+
+  // There's room for one step too many, so a timeline only fills once its item has outrun it.
+  max_frames = max_seconds * sample_rate
+  timeline = Timeline.new(u32(max_frames / meter.step_frames + 1))
+  meter.recording = Box.of(Recording { max_frames, timeline })
+  meter
+}
+
+// Suggests a ride for the item as if it ends here. More can still be added afterward. `reach` is
+// how many dB a point may want to go from the item's base gain, up or down.
+export fn Meter.ride(self, goal: Goal, reach: F64) -> Ride fails BadRide {
+  if not is_setting(goal.target) { fail :target }
+  if not is_setting(goal.ceiling) { fail :ceiling }
+  if not 0.0 <= reach <= max_reach { fail :reach }
+  recording = @recording else fail :not_begun_for_ride
+  if @has_outrun(recording.value) { fail :outran_length }
+
+  Ride {
+    frames_apart: steps_per_second * @step_frames,
+    points: points_for(@reading(), @marks(recording.timeline), goal, reach),
+  }
+}
+
+// The first channel has the most samples waiting, so half a frame counts as a whole one.
+fn Meter.has_outrun(self, recording: Recording) -> Bool {
+  (recording.timeline.steps, @waiting_in(0).size)
+    > (recording.max_frames / @step_frames, recording.max_frames % @step_frames)
+}
+
+fn Meter.marks(self, timeline: Timeline) -> List<Mark> {
+  var ending = StepPeaks {}
+  for index, channel in @channels {
+    waiting = @waiting_in(index)
+    ending = ending.highest(StepPeaks {
+      own: channel.peaks.still_to_come(waiting),
+      at_join: channel.peaks.at_the_join(waiting),
+    })
+  }
+
+  timeline.marks(@windows.for_loudness.gate(), ending, not @waiting_in(0).is_empty())
+}
