@@ -19,6 +19,27 @@ pub fn measure(steps: [Step]) -> Levels {
   }
 }
 
+// Returns the level at each of a ride's points, or none at a pause.
+pub fn levels_at_points(steps: [Step], points: Size) -> List<F64?> {
+  sorted = windows_of(steps, 4)
+  gate = sorted[..passing(sorted, 10.0)].last()?.top else 100.0
+  speech = speech_in(steps)
+  List.filled_by(points, point => {
+    var nearby = 0, counted = List<F64>()
+    for end in 4..=steps.size {
+      if end - 4 < 10 * point - 30 or end > 10 * point + 30 { continue }
+
+      nearby += 1
+      power = steps[end - 4..end].sum(step => step.power) / 4.0
+      level = 10.0 * power.log10()
+      if level >= -50.0 and (band_top(level) >= gate or speech[end - 1]) { counted.push(power) }
+    }
+
+    if counted.is_empty() or F64(counted.size) < F64(nearby) / 2.0 { return none }
+    10.0 * (counted.sum() / F64(counted.size)).log10()
+  })
+}
+
 fn band_top(level: F64) -> F64 { ((10.0 * level).floor() + 1.0) / 10.0 }
 
 fn average(windows: [Window]) -> F64 {

@@ -1,7 +1,6 @@
-import ./gain { Goal, suggest_gain }
-import ./loudness { Meter, Ride }
-import ./riding { Point }
-import ./signals { is_about, silence, tone }
+import ./plain_meter
+import ./plain_ride
+import ./signals { amplitude, is_about, noise, silence, steps_of, tone, voice }
 
 const rate = 8_000
 const station = Goal { target: -23.0, ceiling: -1.0 }
@@ -81,4 +80,121 @@ test "a ride is refused for its target, its ceiling, its reach, and then its ite
   expect meter.ride(station, reach) fails :reach
   expect old_way.ride(station, 30.0) fails :not_begun_for_ride
   expect outran.ride(station, 0.0) fails :outran_length
+}
+
+// Returns the samples with the ride applied, as README.md says to.
+fn applied(ride: Ride, samples: [F32], channels: Size = 1) -> List<F32> {
+  List.filled_by(samples.size, at => {
+    frame = at / channels
+    point = frame / ride.frames_apart
+    (from, to) = (ride.points[point].gain, ride.points[point + 1].gain)
+    through = F64(frame % ride.frames_apart) / F64(ride.frames_apart)
+    samples[at] * F32(amplitude(from + (to - from) * through))
+  })
+}
+
+test "a click holds down only the seconds around it" {
+  var samples = tone(1000.0, -33.0, 60.0, rate)
+  samples[244_000] = 1.0
+  meter = meter_of(samples)
+  single = suggest_gain(meter.reading(), station)
+  expect single.gain.is_near(-1.01, 0.05)
+  expect single.outcome is :short_of_target(shortfall) and shortfall.is_near(10.95, 0.05)
+
+  ride = meter.ride(station, 0.0)
+  dip = [7.99, 4.99, 1.99, -1.01, -1.01, 1.99, 4.99, 7.99]
+  expect ride.points.size == 61
+  expect every at, point in ride.points { point.gain.is_near(dip.get(at - 27) else 9.94, 0.05) }
+  expect ride.points[30..=31].all(point => is_about(point.over_target, -10.42, 0.05))
+  expect meter_of(applied(ride, samples)).reading().peak is some(peak) and peak <= -1.0
+}
+
+// Quiet stereo that wants +17 dB, with a peak of -3.94 dB between a frame and the next.
+fn with_hidden_peak(frames: Size, frame: Size, channel: Size) -> List<F32> {
+  quiet = tone(1000.0, -40.0, 2.0, rate)
+  var samples = List.filled_by(2 * frames, at => quiet[at / 2])
+  (samples[2 * frame + channel], samples[2 * frame + 2 + channel]) = (0.5, 0.5)
+  samples
+}
+
+test "a peak on either side of a point holds down both ends of its own second" {
+  // The item ends just after the peak, or in the step after the point, or later than that.
+  frame = 8_000 + each(-41, -17, -16, -15, -2, -1, 0, 15, 16, 41)
+  frames = each(frame + 2, 8_100, 8_800, 16_000)
+  points = meter_of(with_hidden_peak(frames, frame, each(0, 1)), [1, 2]).ride(station, 0.0).points
+
+  second = frame / 8_000
+  expect points[second..=second + 1].all(point => point.gain.is_near(2.93, 0.15))
+
+  // Over 5 ms from the point, it mustn't count on the other side.
+  if (frame - 8_000).abs() > 40 {
+    expect points.count(point => point.gain.is_near(2.93, 0.15)) == 2
+  }
+}
+
+// A burst of one channel's samples, near a point.
+type Second = Int where 0 <= it <= 2
+type Channels = Int where 1 <= it <= 3
+type Burst { second: Second, offset: i8, channel: u8, heights: [i8; 4] }
+
+test "metered again with its ride applied, an item has no peak over the ceiling" (
+  channels: Channels,
+  bursts: [Burst; 3],
+  end_offset: i8,
+) {
+  set_time_limit(120s)
+  layout = [u8(0), 4, 5][..channels]
+  var samples = noise(-40.0, 2.1 * F64(channels), rate)
+  for burst in bursts {
+    for i, height in burst.heights {
+      frame = max(burst.second * rate + Int(burst.offset) / 4, 0) + i
+      samples[frame * channels + Int(burst.channel) % channels] = F32(height) / 64.0
+    }
+  }
+
+  samples.truncate(2 * rate * channels + Int(end_offset))
+  ride = meter_of(samples, layout).ride(Goal { target: -5.0, ceiling: -12.0 }, 30.0)
+  after = meter_of(applied(ride, samples, channels), layout).reading()
+  expect after.peak is some(peak) and peak <= -12.0
+}
+
+type Sound = music | speech | hiss
+type Depth = Int where 5 <= it <= 65
+type Tenths = Int where 0 <= it <= 70
+type Part { sound: Sound, depth: Depth, tenths: Tenths }
+
+fn Part.samples(self) -> List<F32> {
+  (level, seconds) = (-F64(@depth) - 0.03, F64(@tenths) / 10.0 + 0.01)
+  match @sound {
+    :music => tone(440.0, level, seconds, rate)
+    :speech => voice(level, seconds, rate)
+    :hiss => noise(level, seconds, rate)
+  }
+}
+
+test "a show's ride follows the plain rules, in any blocks, however often it's asked for" (
+  parts: [Part; 4],
+  block_size: u16,
+) {
+  set_time_limit(120s)
+  samples = parts.flat_map(part => part.samples())
+
+  // With this goal, no peak comes near the ceiling.
+  goal = Goal { target: -55.0, ceiling: 0.0 }
+  var meter = meter_of([])
+  for block in samples.chunks(Int(block_size) + 3_000) {
+    meter.add(block)
+    _ = meter.ride(goal, 25.0)
+  }
+
+  points = meter.ride(goal, 25.0).points
+  steps = steps_of(samples, rate).map(step => step.times(2.0))
+  levels = plain_meter.levels_at_points(steps, samples.size.ceil_div(rate) + 1)
+  if plain_meter.measure(steps).loudness is some(loudness) and loudness >= -50.0 {
+    marks = levels.map(level => Mark { level, peak: none })
+    expect plain_ride.agree(points, plain_ride.points(loudness, marks, goal, 25.0))
+  } else {
+    single = Point { gain: suggest_gain(meter.reading(), goal).gain, over_target: none }
+    expect points == List.filled(levels.size, single)
+  }
 }
