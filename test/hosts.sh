@@ -13,9 +13,11 @@ $compile hosts/c/playout.c dist/c/libloudness.a -o dist/playout
 $compile hosts/c/synthesize.c -lm -o dist/synthesize
 $compile hosts/c/test_meter.c dist/c/libloudness.a -pthread -lm -o dist/test_meter
 $compile hosts/c/test_quiet_speech.c dist/c/libloudness.a -lm -o dist/test_quiet_speech
+$compile hosts/c/test_ride.c dist/c/libloudness.a -lm -o dist/test_ride
 
 dist/test_meter
 dist/test_quiet_speech
+dist/test_ride
 
 for item in interview music archive dead; do
   echo "== $item"

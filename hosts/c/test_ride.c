@@ -1,0 +1,213 @@
+// Rides whole shows through the built library, up to one that lasts a day.
+#include <math.h>
+#include <stdio.h>
+#include <stdlib.h>
+#include <time.h>
+
+#include "loudness.h"
+
+#define EXPECT(condition) expect(condition, #condition, __LINE__)
+
+static void expect(bool is_true, const char *what, int line) {
+  if (is_true) return;
+  fprintf(stderr, "test_ride.c:%d: failed: %s\n", line, what);
+  exit(1);
+}
+
+// The daemon relies on these numbers, so a new case goes last.
+_Static_assert(loudness_BadFormat_length == 3 && loudness_BadRide_target == 0 &&
+                   loudness_BadRide_ceiling == 1 && loudness_BadRide_reach == 2 &&
+                   loudness_BadRide_not_begun_for_ride == 3 && loudness_BadRide_outran_length == 4,
+               "a reason's number has changed");
+
+enum { RATE = 8000, DAY = loudness_max_ride_seconds };
+
+static const loudness_Goal station = {.target = -23, .ceiling = -1};
+
+// The item that's being built, in mono.
+static float show[840 * RATE];
+static size_t show_size;
+
+static void append_tone(int seconds, double level) {
+  double height = pow(10, level / 20);
+  for (int i = 0; i < seconds * RATE; i++) {
+    show[show_size++] = height * sin(2 * M_PI * 1000 * i / RATE);
+  }
+}
+
+// Talk is a tone that's on for 200 ms, and then off for 200 ms.
+static void append_talk(int seconds, double level) {
+  float *talk = show + show_size;
+  append_tone(seconds, level + 3.01);
+  for (int i = 0; i < seconds * RATE; i++) {
+    if (i / (RATE / 5) % 2 == 1) talk[i] = 0;
+  }
+}
+
+static void begin_with_song(int seconds) {
+  show_size = 0;
+  append_tone(seconds, -10);
+}
+
+static loudness_Meter new_meter(void) {
+  loudness_Speaker mono = loudness_Speaker_mono;
+  loudness_Bytes layout = {&mono, 1};
+  loudness_MeterOrBadFormat made = loudness_Meter_new_for_ride(RATE, layout, DAY);
+  EXPECT(made.kind == loudness_MeterOrBadFormat_ok);
+  return made.ok;
+}
+
+static void add(loudness_Meter *meter, size_t from, size_t to, size_t block_size) {
+  for (size_t at = from; at < to; at += block_size) {
+    loudness_F32Slice block = {show + at, to - at < block_size ? to - at : block_size};
+    EXPECT(loudness_Meter_add(meter, block).kind == loudness_NothingOrBadSample_ok);
+  }
+}
+
+static loudness_Ride ask(const loudness_Meter *meter, double reach) {
+  loudness_RideOrBadRide asked = loudness_Meter_ride(meter, &station, reach);
+  EXPECT(asked.kind == loudness_RideOrBadRide_ok);
+  return asked.ok;
+}
+
+static bool is_near(double found, double expected) { return fabs(found - expected) <= 0.05; }
+
+// Rides the show, whose single gain has to be `single_gain`.
+static loudness_Ride ride_show(double reach, double single_gain) {
+  loudness_Meter meter = new_meter();
+  add(&meter, 0, show_size, show_size);
+  loudness_Ride ride = ask(&meter, reach);
+  loudness_Reading reading = loudness_Meter_reading(&meter);
+  loudness_drop_Meter(&meter);
+
+  loudness_SuggestionOrBadRequest single = loudness_suggest_gain(&reading, &station);
+  EXPECT(single.kind == loudness_SuggestionOrBadRequest_ok && is_near(single.ok.gain, single_gain));
+  EXPECT(ride.frames_apart == RATE && ride.points.size == show_size / RATE + 1);
+  return ride;
+}
+
+// These three are about the points from `first` to `last`, both included.
+static bool has_gain(loudness_Ride ride, size_t first, size_t last, double gain) {
+  for (size_t i = first; i <= last; i++) {
+    if (!is_near(ride.points.data[i].gain, gain)) return false;
+  }
+  return true;
+}
+
+static bool is_over_by(loudness_Ride ride, size_t first, size_t last, double distance) {
+  for (size_t i = first; i <= last; i++) {
+    loudness_F64OrNone over = ride.points.data[i].over_target;
+    if (!over.is_some || !is_near(over.value, distance)) return false;
+  }
+  return true;
+}
+
+static bool is_pause(loudness_Ride ride, size_t first, size_t last) {
+  for (size_t i = first; i <= last; i++) {
+    if (ride.points.data[i].over_target.is_some) return false;
+  }
+  return true;
+}
+
+static bool is_same(loudness_Ride a, loudness_Ride b) {
+  if (a.points.size != b.points.size) return false;
+  for (size_t i = 0; i < a.points.size; i++) {
+    loudness_Point p = a.points.data[i], q = b.points.data[i];
+    if (p.gain != q.gain || p.over_target.is_some != q.over_target.is_some) return false;
+    if (p.over_target.is_some && p.over_target.value != q.over_target.value) return false;
+  }
+  return true;
+}
+
+static void test_a_link_after_a_song(void) {
+  begin_with_song(120);
+  append_talk(120, -26);
+  loudness_Ride ride = ride_show(20, -12.99), held_back = ride_show(6, -12.99);
+  EXPECT(has_gain(ride, 0, 119, -12.99));
+  EXPECT(has_gain(ride, 125, 240, 1) && is_over_by(ride, 125, 240, -2));
+  EXPECT(has_gain(held_back, 123, 240, -6.99) && is_over_by(held_back, 123, 240, -9.99));
+
+  size_t block_sizes[] = {1, 799, 50000};
+  for (int i = 0; i < 3; i++) {
+    loudness_Meter meter = new_meter();
+    add(&meter, 0, show_size / 2, block_sizes[i]);
+    loudness_Ride halfway = ask(&meter, 20);
+    add(&meter, show_size / 2, show_size, block_sizes[i]);
+    loudness_Ride chopped = ask(&meter, 20);
+    EXPECT(halfway.points.size == 121 && is_same(chopped, ride));
+    loudness_drop_Ride(&halfway);
+    loudness_drop_Ride(&chopped);
+    loudness_drop_Meter(&meter);
+  }
+  loudness_drop_Ride(&ride);
+  loudness_drop_Ride(&held_back);
+}
+
+static void test_a_long_talk_after_a_jingle(void) {
+  begin_with_song(20);
+  append_talk(300, -30);
+  loudness_Ride ride = ride_show(20, -1.54);
+  EXPECT(has_gain(ride, 0, 17, -11) && is_over_by(ride, 0, 17, 2));
+  EXPECT(has_gain(ride, 26, 320, 5) && is_over_by(ride, 26, 320, -2));
+  loudness_drop_Ride(&ride);
+}
+
+static void test_a_long_pause_between_two_talks(void) {
+  begin_with_song(120);
+  append_talk(60, -26);
+  append_tone(600, -45);
+  append_talk(60, -30);
+  loudness_Ride ride = ride_show(20, -12.99);
+  double in_pause = ride.points.data[182].gain;
+  EXPECT(is_pause(ride, 182, 779) && 1 <= in_pause && in_pause <= 2);
+  for (int i = 182; i <= 779; i++) EXPECT(ride.points.data[i].gain == in_pause);
+  EXPECT(has_gain(ride, 783, 840, 5));
+  loudness_drop_Ride(&ride);
+}
+
+static void test_talk_that_is_too_faint_to_count(void) {
+  begin_with_song(120);
+  append_talk(120, -52);
+  loudness_Ride ride = ride_show(30, -12.99);
+  EXPECT(has_gain(ride, 0, 240, -12.99) && is_pause(ride, 121, 240));
+  loudness_drop_Ride(&ride);
+}
+
+// It has six hours of songs and links, twelve of room tone, and six more of songs and links.
+static void test_a_day(void) {
+  begin_with_song(120);
+  append_talk(120, -26);
+  append_tone(240, -45);
+  loudness_Meter meter = new_meter();
+  for (int second = 0; second < DAY; second += 240) {
+    size_t from = DAY / 4 <= second && second < 3 * DAY / 4 ? 240 * RATE : 0;
+    add(&meter, from, from + 240 * RATE, 4096);
+  }
+
+  clock_t start = clock();
+  loudness_Ride ride = ask(&meter, 20);
+  double seconds = (double)(clock() - start) / CLOCKS_PER_SEC;
+  printf("A day's ride took %.3f s.\n", seconds);
+  EXPECT(seconds < 1);
+
+  // The pause follows the song that comes after it, and not the link before it.
+  EXPECT(ride.points.size == DAY + 1 && has_gain(ride, DAY - 115, DAY, 1));
+  EXPECT(is_pause(ride, DAY / 4 + 2, 3 * DAY / 4 - 1));
+  EXPECT(has_gain(ride, DAY / 4 + 2, 3 * DAY / 4 - 1, -12.99));
+  loudness_drop_Ride(&ride);
+
+  add(&meter, 0, 1, 1);
+  loudness_RideOrBadRide late = loudness_Meter_ride(&meter, &station, 20);
+  EXPECT(late.kind == loudness_RideOrBadRide_failed);
+  EXPECT(late.failed == loudness_BadRide_outran_length);
+  loudness_drop_Meter(&meter);
+}
+
+int main(void) {
+  test_a_link_after_a_song();
+  test_a_long_talk_after_a_jingle();
+  test_a_long_pause_between_two_talks();
+  test_talk_that_is_too_faint_to_count();
+  test_a_day();
+  return 0;
+}
