@@ -25,6 +25,12 @@ for item in interview music archive dead; do
 done > dist/playout.txt
 echo "== nothing" >> dist/playout.txt
 dist/playout 44100 5.1 -23 -1 < /dev/null >> dist/playout.txt
+{
+  echo "== show, ridden"
+  dist/synthesize show | dist/playout 48000 mono -23 -1 20
+  echo "== a second of silence, ridden"
+  head -c 44100 /dev/zero | dist/playout 11025 mono -23 -1 20
+} >> dist/playout.txt
 diff hosts/c/playout.expected dist/playout.txt
 
 # Takes the message that's expected, the input's bytes, and playout's arguments.
@@ -40,6 +46,9 @@ expect_refusal "the rate has to be from 8000 to 768000" '' 48k mono -23 -1
 expect_refusal "the layout has to be mono, stereo or 5.1" '' 48000 quad -23 -1
 expect_refusal "the target and the ceiling have to be from -70 to 0" '' 48000 mono 23 -1
 expect_refusal "the target and the ceiling have to be from -70 to 0" '' 48000 mono -23 none
+expect_refusal "the target and the ceiling have to be from -70 to 0" '' 48000 mono 23 -1 31
+expect_refusal "the reach has to be from 0 to 30" '' 48000 mono -23 -1 31
+expect_refusal "the reach has to be from 0 to 30" '' 48000 mono -23 -1 far
 expect_refusal "the input has a sample that isn't audio" '\377\377\377\377' 48000 mono -23 -1
 expect_refusal "the input ends in the middle of a sample" '\0\0\0\0\0' 48000 mono -23 -1
 

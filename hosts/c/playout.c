@@ -1,4 +1,5 @@
 // A small caller. It meters one item, as a playout daemon would, and prints the suggested gain.
+// Given a reach, it prints a ride too.
 // The item is raw, interleaved 32-bit floats on standard input.
 #include <errno.h>
 #include <math.h>
@@ -86,13 +87,51 @@ static void print_suggestion(loudness_Suggestion suggestion) {
   }
 }
 
+static void print_ride(loudness_Ride ride, int64_t rate) {
+  for (size_t i = 0; i < ride.points.size; i++) {
+    loudness_Point point = ride.points.data[i];
+    printf("%9.3f s  %+6.2f dB, ", (double)i * ride.frames_apart / rate, point.gain);
+    if (point.over_target.is_some) {
+      // This keeps a rounding error from printing as -0.00.
+      double over = fabs(point.over_target.value) < 0.005 ? 0 : point.over_target.value;
+      printf("%+.2f dB from the target\n", over);
+    } else {
+      puts("pause");
+    }
+  }
+}
+
+static const char bad_goal[] = "the target and the ceiling have to be from -70 to 0";
+
+// Returns what went wrong, or NULL once `ride` is filled in.
+static const char *find_ride(const loudness_Meter *meter, loudness_Goal goal, double reach,
+                             loudness_Ride *ride) {
+  loudness_RideOrBadRide asked = loudness_Meter_ride(meter, &goal, reach);
+  if (asked.kind == loudness_RideOrBadRide_ok) {
+    *ride = asked.ok;
+    return NULL;
+  }
+  return asked.failed == loudness_BadRide_reach           ? "the reach has to be from 0 to 30"
+         : asked.failed == loudness_BadRide_outran_length ? "an item over a day can't be ridden"
+                                                          : bad_goal;
+}
+
 int main(int argc, char **argv) {
-  if (argc != 5) {
-    fputs("usage: playout RATE mono|stereo|5.1 TARGET_DB CEILING_DB < ITEM.f32\n", stderr);
+  if (argc != 5 && argc != 6) {
+    fputs("usage: playout RATE mono|stereo|5.1 TARGET_DB CEILING_DB [REACH_DB] < ITEM.f32\n",
+          stderr);
     return 2;
   }
 
-  loudness_MeterOrBadFormat made = loudness_Meter_new(parse_rate(argv[1]), find_layout(argv[2]));
+  int64_t rate = parse_rate(argv[1]);
+  loudness_Bytes layout = find_layout(argv[2]);
+  loudness_Goal goal = {.target = parse_level(argv[3]), .ceiling = parse_level(argv[4])};
+  bool has_reach = argc == 6;
+
+  // A pipe doesn't say how long it is, so this asks for the longest length.
+  loudness_MeterOrBadFormat made =
+      has_reach ? loudness_Meter_new_for_ride(rate, layout, loudness_max_ride_seconds)
+                : loudness_Meter_new(rate, layout);
   if (made.kind == loudness_MeterOrBadFormat_failed) {
     return complain(made.failed == loudness_BadFormat_sample_rate
                         ? "the rate has to be from 8000 to 768000"
@@ -101,15 +140,15 @@ int main(int argc, char **argv) {
 
   const char *problem = add_input(&made.ok);
   loudness_Reading reading = loudness_Meter_reading(&made.ok);
+  loudness_Ride ride = {0};
+  if (has_reach && !problem) problem = find_ride(&made.ok, goal, parse_level(argv[5]), &ride);
   loudness_drop_Meter(&made.ok);
   if (problem) return complain(problem);
 
-  loudness_Goal goal = {.target = parse_level(argv[3]), .ceiling = parse_level(argv[4])};
   loudness_SuggestionOrBadRequest suggested = loudness_suggest_gain(&reading, &goal);
   if (suggested.kind == loudness_SuggestionOrBadRequest_failed) {
-    return complain(suggested.failed == loudness_BadRequest_reading
-                        ? "the reading is impossible"
-                        : "the target and the ceiling have to be from -70 to 0");
+    return complain(suggested.failed == loudness_BadRequest_reading ? "the reading is impossible"
+                                                                    : bad_goal);
   }
 
   print_level("loudness", reading.loudness);
@@ -117,6 +156,10 @@ int main(int argc, char **argv) {
   print_level("peak", reading.peak);
   print_level("sample peak", reading.sample_peak);
   print_suggestion(suggested.ok);
+  if (has_reach) {
+    print_ride(ride, rate);
+    loudness_drop_Ride(&ride);
+  }
   if (fflush(stdout) != 0 || ferror(stdout)) return complain("the report couldn't be written");
   return 0;
 }

@@ -28,3 +28,39 @@ range          none
 peak           none
 sample peak    none
 gain          +0.00 dB, too short or too quiet to measure
+== show, ridden
+loudness      -8.48 dB
+range         25.90 dB
+peak          -1.90 dB
+sample peak   -1.90 dB
+gain         -14.52 dB, on target
+    0.000 s  -14.52 dB, -0.50 dB from the target
+    1.000 s  -14.52 dB, -0.15 dB from the target
+    2.000 s  -14.52 dB, +0.10 dB from the target
+    3.000 s  -14.52 dB, -0.57 dB from the target
+    4.000 s  -14.52 dB, -1.27 dB from the target
+    5.000 s  -14.20 dB, -2.00 dB from the target
+    6.000 s  -12.51 dB, -2.00 dB from the target
+    7.000 s   -9.51 dB, -2.22 dB from the target
+    8.000 s   -6.51 dB, -16.76 dB from the target
+    9.000 s   -3.51 dB, -14.60 dB from the target
+   10.000 s   -0.51 dB, -11.05 dB from the target
+   11.000 s   +2.49 dB, -7.66 dB from the target
+   12.000 s   +5.48 dB, -5.37 dB from the target
+   13.000 s   +5.48 dB, -6.00 dB from the target
+   14.000 s   +5.48 dB, -5.50 dB from the target
+   15.000 s   +5.48 dB, -5.53 dB from the target
+   16.000 s   +5.48 dB, pause
+   17.000 s   +5.48 dB, pause
+   18.000 s   +5.48 dB, pause
+   19.000 s   +5.48 dB, pause
+   20.000 s   +5.48 dB, pause
+== a second of silence, ridden
+loudness       none
+range          none
+peak           none
+sample peak    none
+gain          +0.00 dB, too short or too quiet to measure
+    0.000 s   +0.00 dB, pause
+    1.000 s   +0.00 dB, pause
+    1.999 s   +0.00 dB, pause

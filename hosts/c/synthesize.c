@@ -39,6 +39,9 @@ static double dead(double time) {
   return 0.01;
 }
 
+// Five seconds of a song, and then the interview's first answer and the start of its pause.
+static double show(double time) { return time < 5 ? music(time) : interview(time - 5); }
+
 static const struct {
   const char *name;
   double (*sample_at)(double time);
@@ -48,6 +51,7 @@ static const struct {
   {"music", music, 40},
   {"archive", archive, 40},
   {"dead", dead, 60},
+  {"show", show, 20},
 };
 
 int main(int argc, char **argv) {
@@ -61,6 +65,6 @@ int main(int argc, char **argv) {
     return fflush(stdout) != 0;
   }
 
-  fputs("usage: synthesize interview|music|archive|dead > ITEM.f32\n", stderr);
+  fputs("usage: synthesize interview|music|archive|dead|show > ITEM.f32\n", stderr);
   return 2;
 }
