@@ -101,6 +101,19 @@ export fn suggest_gain(reading: Reading, goal: Goal) -> Suggestion fails BadRequ
 
 // Decides for a reading and a goal that are known to be good.
 pub fn single_gain(reading: Reading, goal: Goal) -> Suggestion {
+  // The shortfall adds up, whatever the rounding.
+  claim if is_setting(goal.target)
+      and is_setting(goal.ceiling)
+      and is_possible(reading)
+      and reading.loudness is some(level) {
+    match result.outcome {
+      :on_target => (level + result.gain - goal.target).abs() <= 1e-9
+      :short_of_target(by) | :too_quiet(by) =>
+        by > 0.0 and (level + result.gain + by - goal.target).abs() <= 1e-9
+      :unmeasured => false
+    }
+  }
+
   peak = reading.peak else return Suggestion { gain: 0.0, outcome: :unmeasured }
   allowed = goal.most_gain_for(peak)
 
@@ -120,7 +133,7 @@ pub fn single_gain(reading: Reading, goal: Goal) -> Suggestion {
 pub fn Goal.most_gain_for(self, peak: F64) -> F64 { @ceiling - ceiling_margin - peak }
 
 // The claims have their own limit, so that a slip in is_possible can't change them too.
-spec fn is_level_or_none(level: F64?) -> Bool { -1000.0 <= (level else 0.0) <= 1000.0 }
+pub spec fn is_level_or_none(level: F64?) -> Bool { -1000.0 <= (level else 0.0) <= 1000.0 }
 
 // Nothing under -70 dB is measured, and a setting over full scale has probably lost its minus sign.
 pub fn is_setting(level: F64) -> Bool { -70.0 <= level <= 0.0 }

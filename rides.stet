@@ -21,6 +21,16 @@ pub type BadRide = target | ceiling | reach | not_begun_for_ride | outran_length
 // no more than `max_seconds`.
 export fn Meter.new_for_ride(sample_rate: Int, layout: [u8], max_seconds: Int) -> Meter
     fails BadFormat {
+  spec has_good_rate = 8_000 <= sample_rate <= 768_000
+  spec has_good_count = 1 <= layout.size <= 64
+  spec has_good_format = has_good_rate and has_good_count and layout.all(number => number <= 6)
+
+  claim succeeds == (has_good_format and 1 <= max_seconds <= 86_400)
+  claim if fails :sample_rate { not has_good_rate }
+  claim if fails :channel_count { has_good_rate and not has_good_count }
+  claim if fails :speaker { has_good_rate and has_good_count and not has_good_format }
+  claim if fails :length { has_good_format }
+
   var meter = Meter.new(sample_rate, layout)
   if not 1 <= max_seconds <= max_ride_seconds { fail :length }
 
@@ -34,6 +44,22 @@ export fn Meter.new_for_ride(sample_rate: Int, layout: [u8], max_seconds: Int) -
 // Suggests a ride for the item as if it ends here. More can still be added afterward. `reach` is
 // how many dB a point may want to go from the item's base gain, up or down.
 export fn Meter.ride(self, goal: Goal, reach: F64) -> Ride fails BadRide {
+  spec has_good_target = -70.0 <= goal.target <= 0.0
+  spec has_good_goal = has_good_target and -70.0 <= goal.ceiling <= 0.0
+  spec has_good_settings = has_good_goal and 0.0 <= reach <= 30.0
+
+  // Only a bad request is refused, and the refusal names the first part that's bad.
+  claim succeeds == (has_good_settings and @recording is some(kept) and not @has_outrun(kept.value))
+  claim if fails :target { not has_good_target }
+  claim if fails :ceiling { has_good_target and not has_good_goal }
+  claim if fails :reach { has_good_goal and not has_good_settings }
+  claim if fails :not_begun_for_ride { has_good_settings and @recording is none }
+  claim if fails :outran_length { has_good_settings and @recording is not none }
+
+  claim if succeeds and @recording is some(kept) {
+    identical(result.points, points_for(@reading(), @marks(kept.timeline), goal, reach))
+  }
+
   if not is_setting(goal.target) { fail :target }
   if not is_setting(goal.ceiling) { fail :ceiling }
   if not 0.0 <= reach <= max_reach { fail :reach }
@@ -48,6 +74,10 @@ export fn Meter.ride(self, goal: Goal, reach: F64) -> Ride fails BadRide {
 
 // The first channel has the most samples waiting, so half a frame counts as a whole one.
 fn Meter.has_outrun(self, recording: Recording) -> Bool {
+  claim result
+    == (recording.timeline.steps * @step_frames + @next_frame + min(@next_channel, 1)
+      > recording.max_frames)
+
   (recording.timeline.steps, @waiting_in(0).size)
     > (recording.max_frames / @step_frames, recording.max_frames % @step_frames)
 }

@@ -1,8 +1,10 @@
 // Decides how an item's gain moves from one second to the next.
 
+part ride_terms
+
 must not panic
 
-import ./gain { Goal, min_loudness_to_turn_up, single_gain }
+import ./gain { Goal, is_level_or_none, min_loudness_to_turn_up, single_gain, suggest_gain }
 import ./reading { Reading }
 
 // A level within this many dB of the target is left alone.
@@ -27,18 +29,80 @@ pub data Point {
 // Returns a point for each mark. `reach` is how far a point may want to go from the item's base
 // gain, in dB.
 pub fn points_for(reading: Reading, marks: [Mark], goal: Goal, reach: F64) -> List<Point> {
-  if reading.loudness is some(loudness) and loudness >= min_loudness_to_turn_up {
-    return ridden(marks, goal.target - loudness, goal, reach)
+  spec is_ridden = reading.loudness is some(level) and can_ride(level, marks, goal, reach)
+  spec base_gain = goal.target - (reading.loudness else 0.0)
+
+  claim result.size == marks.size
+
+  // Both ends of each second keep its peak under the ceiling, and so does any gain between them.
+  claim if is_ridden {
+    every at, mark in marks {
+      if mark.peak is some(peak) {
+        peak + result[at].gain <= goal.ceiling - 0.009
+          and (at + 1 == marks.size or peak + result[at + 1].gain <= goal.ceiling - 0.009)
+      }
+    }
   }
 
-  List.filled(marks.size, Point { gain: single_gain(reading, goal).gain, over_target: none })
-}
+  claim if is_ridden {
+    every at in 1..result.size { (result[at].gain - result[at - 1].gain).abs() <= 3.0 + 1e-9 }
+  }
 
-fn ridden(marks: [Mark], base: F64, goal: Goal, reach: F64) -> List<Point> {
-  own_wants = marks.map(mark => mark.level.map(level => wanted(level, base, goal.target, reach)))
-  var gains = with_pauses_filled(own_wants, base)
+  // No point gets more than it wants, and no pause more than the programme on either side wants.
+  claim if is_ridden {
+    every at in 0..marks.size {
+      every side, mark in marks {
+        if mark.level is some(level) and only_pauses(marks, at, side) {
+          result[at].gain <= wanted(level, base_gain, goal.target, reach)
+        }
+      }
+    }
+  }
+
+  claim if is_ridden {
+    every point in result { point.gain <= base_gain + reach }
+  }
+
+  // Only a peak or a neighbor leaves a point with less than it wants.
+  claim if is_ridden {
+    every at, point in result {
+      point.gain == capped(wants_of(marks, base_gain, goal.target, reach)[at], marks, at, goal)
+        or (at > 0 and point.gain == result[at - 1].gain + 3.0)
+        or (at + 1 < result.size and point.gain == result[at + 1].gain + 3.0)
+    }
+  }
+
+  claim if is_ridden {
+    every at, mark in marks {
+      identical(
+        result[at].over_target,
+        mark.level.map(level => level + result[at].gain - goal.target),
+      )
+    }
+  }
+
+  // What may be a dead input isn't ridden.
+  claim if (reading.loudness else -100.0) < -50.0 and suggest_gain(reading, goal) returns single {
+    every point in result { point.gain == single.gain and point.over_target is none }
+  }
+
+  loudness = reading.loudness else return unridden(reading, marks.size, goal)
+  if loudness < min_loudness_to_turn_up { return unridden(reading, marks.size, goal) }
+
+  base = goal.target - loudness
+  prove if is_ridden { base.abs() <= 1100.0 }
+  var gains = wants_of(marks, base, goal.target, reach)
+  spec wants = gains
+  prove if is_ridden { are_gains(gains) }
   keep_under_ceiling(edit gains, marks, goal)
   limit_moves(edit gains)
+  prove if is_ridden {
+    every at, gain in gains { gain <= wants[at] }
+  }
+
+  prove if is_ridden {
+    every at in 1..gains.size { (gains[at] - gains[at - 1]).abs() <= 3.0 + 1e-9 }
+  }
 
   List.filled_by(marks.size, at => Point {
     gain: gains[at],
@@ -46,8 +110,62 @@ fn ridden(marks: [Mark], base: F64, goal: Goal, reach: F64) -> List<Point> {
   })
 }
 
+fn unridden(reading: Reading, points: Size, goal: Goal) -> List<Point> {
+  List.filled(points, Point { gain: single_gain(reading, goal).gain, over_target: none })
+}
+
+fn wants_of(marks: [Mark], base: F64, target: F64, reach: F64) -> List<F64> {
+  spec is_good =
+    are_levels(marks) and base.abs() <= 1100.0 and -70.0 <= target <= 0.0 and 0.0 <= reach <= 30.0
+
+  claim result.size == marks.size
+  claim if is_good {
+    every at, mark in marks {
+      if mark.level is some(level) { result[at] == wanted(level, base, target, reach) }
+    }
+  }
+
+  claim if is_good {
+    every want in result { base - reach <= want <= base + reach }
+  }
+
+  claim if is_good {
+    every at in 0..marks.size {
+      every side, mark in marks {
+        if mark.level is some(level) and only_pauses(marks, at, side) {
+          result[at] <= wanted(level, base, target, reach)
+        }
+      }
+    }
+  }
+
+  own = marks.map(mark => mark.level.map(level => wanted(level, base, target, reach)))
+  prove if is_good {
+    every want in own {
+      if want is some(gain) { base - reach <= gain <= base + reach }
+    }
+  }
+
+  prove every at, mark in marks { (own[at] is none) == (mark.level is none) }
+  with_pauses_filled(own, base)
+}
+
 // Returns the gain that a point wants, if it isn't a pause.
 fn wanted(level: F64, base: F64, target: F64, reach: F64) -> F64 {
+  spec is_good = level.abs() <= 1000.0
+    and base.abs() <= 1100.0
+    and -70.0 <= target <= 0.0
+    and 0.0 <= reach <= 30.0
+  spec over = level + result - target
+
+  claim if is_good { base - reach <= result <= base + reach }
+
+  // It only leaves the base to come within 2 dB of the target, and only the reach stops it short.
+  claim if is_good and result > base { over <= -2.0 + 1e-9 }
+  claim if is_good and result < base { over >= 2.0 - 1e-9 }
+  claim if is_good and over < -2.0 - 1e-9 { result == base + reach }
+  claim if is_good and over > 2.0 + 1e-9 { result == base - reach }
+
   exact = target - level
   base.clamp(exact - tolerance, exact + tolerance).clamp(base - reach, base + reach)
 }
@@ -55,14 +173,27 @@ fn wanted(level: F64, base: F64, target: F64, reach: F64) -> F64 {
 // Gives each pause the lower of the nearest wants on its two sides. Any other point is its own
 // nearest.
 fn with_pauses_filled(wants: [F64?], base: F64) -> List<F64> {
+  claim result.size == wants.size
+  claim every at, gain in result {
+    identical(gain, lower_of(last_in(wants, at + 1), first_from(wants, at)) else base)
+  }
+
   var earlier = List<F64?>(), before: F64? = none
-  for want in wants {
+  for at, want in wants {
+    invariant earlier.size == at and identical(before, last_in(wants, at))
+    invariant every i in 0..at { identical(earlier[i], last_in(wants, i + 1)) }
+
     before = want else before
     earlier.push(before)
   }
 
   var filled = List.filled(wants.size, base), after: F64? = none
   for at in reverse 0..wants.size {
+    invariant identical(after, first_from(wants, at))
+    invariant every i in at..wants.size {
+      identical(filled[i], lower_of(last_in(wants, i + 1), first_from(wants, i)) else base)
+    }
+
     after = wants[at] else after
     filled[at] = lower_of(earlier[at], after) else base
   }
@@ -78,7 +209,30 @@ fn lower_of(a: F64?, b: F64?) -> F64? {
 fn keep_under_ceiling(edit gains: [F64], marks: [Mark], goal: Goal) {
   require gains.size == marks.size
 
+  spec is_good = are_gains(old gains) and are_levels(marks) and -70.0 <= goal.ceiling <= 0.0
+
+  claim if is_good {
+    are_gains(gains) and every at, gain in gains { gain <= (old gains)[at] }
+  }
+
+  claim if is_good {
+    every at, mark in marks {
+      if mark.peak is some(peak) {
+        gains[at] <= goal.ceiling - 0.01 - peak
+          and (at + 1 == marks.size or gains[at + 1] <= goal.ceiling - 0.01 - peak)
+      }
+    }
+  }
+
+  claim every at, gain in gains { identical(gain, capped((old gains)[at], marks, at, goal)) }
+
   for at, mark in marks {
+    invariant every i in 0..at { identical(gains[i], capped((old gains)[i], marks, i, goal)) }
+
+    invariant at == marks.size
+      or identical(gains[at], capped_by((old gains)[at], marks, at - 1, goal))
+    invariant every i in at + 1..gains.size { identical(gains[i], (old gains)[i]) }
+
     allowed = goal.most_gain_for(mark.peak else continue)
     gains[at] = min(gains[at], allowed)
     if at + 1 < gains.size { gains[at + 1] = min(gains[at + 1], allowed) }
@@ -87,6 +241,61 @@ fn keep_under_ceiling(edit gains: [F64], marks: [Mark], goal: Goal) {
 
 // This only ever lowers a gain, so the ceiling and the pauses are still safe afterward.
 fn limit_moves(edit gains: [F64]) {
-  for at in 1..gains.size { gains[at] = min(gains[at], gains[at - 1] + max_move) }
-  for at in reverse 1..gains.size { gains[at - 1] = min(gains[at - 1], gains[at] + max_move) }
+  spec is_good = are_gains(old gains)
+
+  claim if is_good {
+    every at in 0..gains.size { is_kept_or_held(gains, old gains, at) }
+  }
+
+  claim if is_good {
+    are_gains(gains) and every at, gain in gains { gain <= (old gains)[at] }
+  }
+
+  claim if is_good {
+    every at in 1..gains.size {
+      gains[at] <= gains[at - 1] + 3.0 and gains[at - 1] <= gains[at] + 3.0
+    }
+  }
+
+  for at in 1..gains.size {
+    invariant if is_good {
+      are_gains(gains) and every i, gain in gains { gain <= (old gains)[i] }
+    }
+
+    invariant if is_good {
+      every i in 1..min(at, gains.size) { gains[i] <= gains[i - 1] + 3.0 }
+    }
+
+    invariant if is_good {
+      every i, gain in gains {
+        gain == (old gains)[i] or (0 < i < at and gain == gains[i - 1] + 3.0)
+      }
+    }
+
+    gains[at] = min(gains[at], gains[at - 1] + max_move)
+  }
+
+  for at in reverse 1..gains.size {
+    invariant if is_good {
+      are_gains(gains) and every i, gain in gains { gain <= (old gains)[i] }
+    }
+
+    invariant if is_good {
+      every i in 1..gains.size { gains[i] <= gains[i - 1] + 3.0 }
+    }
+
+    invariant if is_good {
+      every i in max(at, 1)..gains.size { gains[i - 1] <= gains[i] + 3.0 }
+    }
+
+    invariant if is_good {
+      every i, gain in gains {
+        gain == (old gains)[i]
+          or (i > 0 and gain == gains[i - 1] + 3.0)
+          or (at <= i + 1 < gains.size and gain == gains[i + 1] + 3.0)
+      }
+    }
+
+    gains[at - 1] = min(gains[at - 1], gains[at] + max_move)
+  }
 }

@@ -44,6 +44,8 @@ pub fn Timeline.is_at_a_point(self) -> Bool { @steps % steps_per_second == 0 }
 
 // Once it's full, it stays as it is.
 pub fn Timeline.add_step(edit self, window: Window, peaks: StepPeaks) {
+  claim @steps == min(old @steps + 1, @windows.size) and @windows.size == old @windows.size
+
   if @steps == @windows.size { return }
 
   @windows[@steps] = window
@@ -65,6 +67,10 @@ fn add_peaks(edit heights: [F32], step: Size, peaks: StepPeaks) {
 // least power that passes the loudness gate. `ending` has the peaks that come after the last whole
 // step, and `has_part_step` says whether any samples do.
 pub fn Timeline.marks(self, gate: F64, ending: StepPeaks, has_part_step: Bool) -> List<Mark> {
+  spec end = @steps + if has_part_step { 1 } else { 0 }
+
+  claim 10 * (result.size - 2) < end <= 10 * (result.size - 1)
+
   last_point = (@steps + if has_part_step { 1 } else { 0 }).ceil_div(steps_per_second)
   var heights = copy @heights[..=last_point]
   add_peaks(edit heights, @steps, ending)
