@@ -20,8 +20,9 @@ None.
 4. The same audio reads the same, and gets the same ride, however it's chopped into blocks. Asking
    for a ride changes nothing.
 5. No peak is missed, whether it's between samples, in any channel, or at an item's very end.
-6. A bad sample, rate, channel count, speaker, length or setting is refused and changes nothing. No
-   rate or layout that a file can name takes the daemon off the air, though running out of memory may.
+6. A bad sample, rate, channel count, speaker, length or setting is refused and changes nothing.
+   No rate or layout that a file can name takes the daemon off the air, though running out of memory
+   may.
 7. Loud parts of 30 s or less, such as a jingle or a bang, are measured along with ten times as long
    of speech, for loudness and range, down to the floor. There's a margin, up to 40 s and down to
    eight times, and past that the quiet stretch is a pause. The limits are:

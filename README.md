@@ -2,8 +2,8 @@
 
 A loudness meter for a radio playout daemon, written in Stet and called from C. Give it an item's
 samples, and it reports the item's loudness, loudness range and peaks, and suggests a gain toward
-your target that keeps the peaks under your ceiling. Decoding, scheduling and applying the gain are
-the daemon's work.
+your target that keeps the peaks under your ceiling. For a whole show, it can suggest a *ride*, which
+is a gain that moves. Decoding, scheduling and applying the gain are the daemon's work.
 
 The method borrows ideas from broadcast meters, but **it doesn't claim to comply with any standard.**
 
@@ -22,8 +22,14 @@ That meters quiet music with one click in it, for a target of -23 dB and a ceili
     sample peak   -6.02 dB
     gain          +2.94 dB, and the ceiling leaves it 10.13 dB short
 
-The other items are `interview`, `music` and `dead`. `playout` reads any raw, interleaved 32-bit
-floats.
+The other items are `interview`, `music`, `dead` and `show`. `playout` reads any raw, interleaved
+32-bit floats. Give it a reach as well, and it adds a line for each point of the item's ride:
+
+    dist/synthesize show | dist/playout 48000 mono -23 -1 20
+
+       14.000 s   +5.48 dB, -5.50 dB from the target
+       15.000 s   +5.48 dB, -5.53 dB from the target
+       16.000 s   +5.48 dB, pause
 
 ## Call it from C
 
@@ -70,9 +76,53 @@ bool find_gain(const float *samples, size_t count, double *gain_db) {
   middle of a frame. A block with a NaN, or a sample beyond ±1000, is refused whole.
 - A reading is of the audio so far, as if it ended there, so take the gain from a whole item's. It's
   plain data, which you can store and use again with another target.
-- Only `loudness_Meter_new` allocates: about 165 KB, plus 100 ms of samples. It aborts the process
-  if memory runs out, unless you call it inside `loudness_TRY`. An hour of 48 kHz stereo takes about
-  3 s on one core of a recent server.
+- Only beginning an item and asking for a ride allocate. A meter takes about 165 KB, plus 100 ms of
+  samples. Those calls abort the process if memory runs out, unless you make them inside
+  `loudness_TRY`. An hour of 48 kHz stereo takes about 3 s on one core of a recent server.
+
+## Ride a show
+
+Begin the item with `loudness_Meter_new_for_ride(rate, layout, max_seconds)`, and add its blocks as
+usual. Then ask for the ride, and slide from each point's gain to the next:
+
+```c
+#include <math.h>
+#include "loudness.h"
+
+// `samples` has the same `frames` that the meter was given. Returns false if the ride is refused.
+bool apply_ride(const loudness_Meter *meter, float *samples, size_t frames, size_t channels) {
+  loudness_Goal goal = {.target = -23, .ceiling = -1};
+  loudness_RideOrBadRide asked = loudness_Meter_ride(meter, &goal, 20);
+  if (asked.kind != loudness_RideOrBadRide_ok) return false;
+
+  size_t apart = asked.ok.frames_apart;
+  for (size_t frame = 0; frame < frames; frame++) {
+    const loudness_Point *from = &asked.ok.points.data[frame / apart], *to = from + 1;
+    double gain = from->gain + (to->gain - from->gain) * (frame % apart) / apart;
+    float factor = pow(10, gain / 20);
+    for (size_t i = 0; i < channels; i++) samples[frame * channels + i] *= factor;
+  }
+
+  loudness_drop_Ride(&asked.ok);
+  return true;
+}
+```
+
+- The ride takes the place of the single gain, so don't apply both. Move the gain at every frame,
+  since steps in it can make peaks of their own.
+- `max_seconds` is from 1 to 86,400. Any other is refused for its `length`, after the format's
+  reasons. The meter takes 164 more bytes for each of those seconds, which is 14 MB for a day. An item
+  that outruns them is metered as usual, but gets no ride.
+- The last argument of `loudness_Meter_ride` is the reach, from 0 to 30 dB. A ride is refused for its
+  `target` first, then its `ceiling`, its `reach`, `not_begun_for_ride` and `outran_length`.
+- You can ask at any time, and that changes nothing. The ride is for the audio so far, and more audio
+  can change any of its points. Asking allocates, so keep it off the audio thread. A day's ride takes
+  about 0.1 s at most.
+- The points are ten of the meter's 100 ms steps apart, from 0 to the first at or past the item's end.
+  That's called a second here, but go by `frames_apart`, which is 11,020 at 11,025 Hz.
+- A point's `over_target` is how many dB over the target its gain leaves its level, and is negative
+  for under. It's none at a pause. So if every point is a pause, it's the single gain's outcome that
+  tells you whether the item is too quiet.
 
 ## How it measures
 
@@ -153,6 +203,26 @@ limits:
 - A real recording that's under -50 dB isn't turned up.
 - A dead input that reads -50 dB or louder, from its hum, a click or a larger offset, still is.
 
+**A ride** is decided like this:
+1. A 400 ms window counts if it's at least -50 dB, and either passes the loudness gate or is speech.
+2. A point is a pause if under half of the item's windows that lie wholly within 3 s of it count.
+   Otherwise its level is the average power of those that count.
+3. The base gain is the target less the item's loudness. A point wants the gain nearest the base that
+   leaves its level within 2 dB of the target, but goes no further from the base than the reach.
+4. A pause wants the lower of what the nearest points on each side that aren't pauses want. With only
+   one such point it follows that, and with none, the base.
+5. Each gain is the highest that's no more than its point wants, keeps the peaks in the second on each
+   side 0.01 dB under the ceiling, and is within 3 dB of its neighbors' gains. A peak within 16
+   samples of a point may count on both sides.
+
+An item that's unmeasured or under -50 dB isn't ridden. Every point is a pause, with the single gain.
+The limits of a ride are:
+- Music's soft passages and fades are lifted, as long as they pass the gate.
+- So is background that passes the gate, or passes for speech.
+- Smooth music under the gate is a pause, and isn't lifted.
+- A voice takes a few seconds to come up after a song. It also goes down for a few seconds before
+  one, or before a pause that leads to one.
+
 ## What's proved
 
 **The ceiling and the target** (gain.stet, ceiling.stet)
@@ -166,9 +236,22 @@ limits:
 - The gain takes the reading's loudness to the target, or else you're told how far short it falls.
   The peak is then within 0.011 dB of the ceiling, or the item is too quiet and its gain is 0.
 
+**Rides** (riding.stet, rides.stet)
+
+These go from each point's level and each second's peak, if none is NaN or beyond ±1000 dB, to the
+gains. Finding those levels and peaks in the audio is only tested, and so is the peak that an item
+measures once its ride is applied.
+- In an item that's ridden, the gains at both ends of each second keep its peak under the ceiling, and
+  are within 3 dB of each other, apart from rounding.
+- A point that isn't a pause wants what rule 3 says. It never gets more, and gets less only if a peak
+  or a neighbor holds it down. You're told how far from the target that leaves it.
+- However long a pause lasts, it gets no more than the nearest programme on either side wants. That it
+  gets as much as rule 4 says is only tested.
+- An item that's unmeasured or under -50 dB gets a pause with its single gain at every point.
+
 **Chopping** (chopping.stet)
 - Cutting a block of valid samples in two, anywhere, leaves exactly the same meter, and so any
-  chopping does.
+  chopping does. That includes what it keeps for a ride.
 
 **Pauses** (pauses.stet, long_pause.stet)
 - The loudness gate stops at the first band that's more than 10 dB under the average of the louder
@@ -190,9 +273,12 @@ limits:
   adding what's found to the loudness and the range, are only tested. So is picking and adding up the
   bands that those lengths are counted in, which the claims share with the code.
 
-**Refusals and crashes** (loudness.stet, gain.stet)
+**Refusals and crashes** (loudness.stet, gain.stet, rides.stet)
 - A format is refused exactly when its rate, its number of channels or a speaker is out of range,
-  and the reason is the first of those that's wrong.
+  and the reason is the first of those that's wrong. For a ride, its length comes after those.
+- A ride is refused exactly when a setting is out of range, the meter keeps nothing for one, or the
+  frames that it has counted are over its limit, and the reason is the first of those. That the count
+  and the limit are the item's frames and its longest length is only tested.
 - A block is refused exactly when it has a bad sample. You're told the first, and the meter is
   unchanged.
 - A gain is refused exactly when a setting is out of range, or the reading has a loudness or a peak
@@ -208,9 +294,11 @@ The filter's response, the channels' weights, the loudness's value in dB, the ra
 accuracy are tested too, and not proved. The peak finder is compared with a plain version, and so is
 the whole method from the steps' powers to the loudness and the range (plain_meter.tests). Generated
 interviews, with jingles, bangs, shouts, softer voices and pauses, are compared with the plain
-average of all but their pauses. Items are measured again after their gain is applied. test/hosts.sh
-runs the C callers, with several threads, long talks under a jingle or a bang, an hour-long pause, the
-largest format, and every byte as the speaker of every channel.
+average of all but their pauses. Generated shows' rides are compared with a plain version of the five
+rules (plain_ride.tests). Items are measured again after their gain or their ride is applied, with
+peaks on both sides of a point. test/hosts.sh runs the C callers, with several threads, long talks
+under a jingle or a bang, an hour-long pause, a day-long ride, the largest format, and every byte as
+the speaker of every channel.
 
 All the test audio is synthesized (signals.tests and hosts/c/). It has sines, clicks and chords. The
 voices are a 140 Hz buzz in even syllables, and four talkers whose phrases and syllables vary at
