@@ -1,7 +1,12 @@
 # Notes
 
 ## Open questions
-None.
+The notch ticket asks for the nearest notch, which can break rules 2, 11 and 12. It doesn't name them,
+so they're kept, and just there a gain goes lower (rule 14). Is that what you want?
+- **The ceiling.** A loudness of -36 with a peak of -4.4 has room for +3.39 under a ceiling of -1. In
+  notches of 0.5 it gets +3, and not +3.5. The 0.01 dB margin is kept too, so a peak of -4 gets +2.5.
+- **3 dB a second.** In notches of 2, the nearest could move 4 dB in a second, so a ride moves only 2.
+- **Pauses.** Between voices that want +7.3 and get +7.5, a pause gets +7.
 
 ## Rules that must always hold
 1. However long a pause in an interview goes on, it never gets the voices turned up, if it's under
@@ -14,9 +19,10 @@ None.
    - A pause's edges count as up to 0.3 s of silence in the programme.
 2. The suggested gain never pushes a measured peak over my ceiling. Nor does a ride, at a point or
    between two.
-3. I'm told whenever any measured item is left under the target, and by how much. Only the ceiling
-   and rule 10 leave one there. Otherwise the single gain takes it to the target. A ride tells me how
-   far from the target it leaves each point that isn't a pause.
+3. I'm told whenever any measured item is left under the target, and by how much. Only the ceiling,
+   rule 10 and a notch leave one there. Otherwise the single gain takes it to the target, or to the
+   nearest notch, and then says how far over or under that is. A ride tells me how far from the target
+   it leaves each point that isn't a pause. Every shortfall and distance is for the gain that I'm given.
 4. The same audio reads the same, and gets the same ride, however it's chopped into blocks. Asking
    for a ride changes nothing.
 5. No peak is missed, whether it's between samples, in any channel, or at an item's very end.
@@ -42,6 +48,9 @@ None.
 12. However long a pause lasts, a ride never lifts it above what the programme on either side of it
     wants.
 13. Adding a block never allocates, even for a ride.
+14. With a notch, every gain is a whole number of notches from 0 dB, to a millionth of a dB. It's the
+    nearest to the gain without a notch, or the lower of two as near. Where that would break rule 2,
+    11 or 12, it's the highest under it that doesn't.
 
 ## Other rules
 - An item's last part of 100 ms, if it's incomplete, counts for the peaks but not for the loudness or
@@ -56,4 +65,6 @@ None.
   a frame, both for that length and for where its ride ends.
 - A ride takes two seconds' peaks to overlap by 16 samples on each side of a point, which is 2 ms at
   most.
-- `playout` rides an item of up to a day. If a ride is refused, it prints no report.
+- With a notch, figures within 1e-10 dB count as equal. So 7.35 is halfway between two notches of 0.1,
+  and 30 of those fit in 3 dB.
+- `playout` rides an item of up to a day. If a ride or a notch is refused, it prints no report.
