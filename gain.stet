@@ -1,7 +1,10 @@
 // Decides an item's gain from its reading.
 
+part notched_gain
+
 must not panic
 
+import ./notches { Notch, count_up_to, gain_of, nearest_count }
 import ./reading { Reading }
 
 // A peak is kept this many dB under the ceiling, so that rounding can't carry it over when the
@@ -28,8 +31,8 @@ pub type Outcome =
 // `gain` is in dB, so the samples are to be multiplied by pow(10, gain / 20).
 pub data Suggestion { gain: F64, outcome: Outcome }
 
-// `reading` is for one that no meter could have given.
-pub type BadRequest = target | ceiling | reading
+// `reading` is for one that no meter could have given. Only suggest_notched_gain has a notch.
+pub type BadRequest = target | ceiling | reading | notch
 
 // Suggests the gain that takes an item nearest to the target without passing the ceiling, but
 // never turns up one that's under -50 dB.
@@ -45,6 +48,7 @@ export fn suggest_gain(reading: Reading, goal: Goal) -> Suggestion fails BadRequ
   claim if fails :target { not has_good_target }
   claim if fails :ceiling { not has_good_ceiling }
   claim if fails :reading { not has_good_reading }
+  claim never fails :notch
 
   // The peak stays under the ceiling.
   claim if succeeds and reading.peak is some(peak) { peak + result.gain <= goal.ceiling - 0.009 }
