@@ -7,9 +7,10 @@ must not panic
 
 import ./gain { Goal, is_setting, suggest_gain }  // This puts its exports in the C library too.
 import ./gating { pausing_keeps_the_loudness }
+import ./notches { Notch }
 import ./peaks { Heights, Peaks, are_within, height_of }
 import ./reading { Reading, decibels }
-import ./riding { Mark, Point, points_for }
+import ./riding { Mark, Point, notched_points_for, points_for }
 import ./timeline { StepPeaks, Timeline }
 import ./weighting { SampleRate, Step, Weighting, slices }
 import ./windows { Windows, steps_per_second }

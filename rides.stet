@@ -14,8 +14,8 @@ type Recording { max_frames: Size, timeline: Timeline }
 // Point i is at frame i * frames_apart, and the last is the first that's at or past the item's end.
 pub data Ride { frames_apart: Int, points: List<Point> }
 
-// Where several things are wrong, the reason is the first of these.
-pub type BadRide = target | ceiling | reach | not_begun_for_ride | outran_length
+// Where several things are wrong, the reason is the first of these. Only notched_ride has a notch.
+pub type BadRide = target | ceiling | reach | not_begun_for_ride | outran_length | notch
 
 // Begins an item as Meter.new does, but so that it can be asked for a ride, for as long as it lasts
 // no more than `max_seconds`.
@@ -55,22 +55,36 @@ export fn Meter.ride(self, goal: Goal, reach: F64) -> Ride fails BadRide {
   claim if fails :reach { has_good_goal and not has_good_settings }
   claim if fails :not_begun_for_ride { has_good_settings and @recording is none }
   claim if fails :outran_length { has_good_settings and @recording is not none }
+  claim never fails :notch
 
   claim if succeeds and @recording is some(kept) {
     identical(result.points, points_for(@reading(), @marks(kept.timeline), goal, reach))
   }
 
+  marks = @marks(@timeline_for(goal, reach))
+  Ride { frames_apart: @frames_apart(), points: points_for(@reading(), marks, goal, reach) }
+}
+
+// Suggests the same ride with each gain as a whole number of notches. `notch` is from 0.1 to 3 dB.
+export fn Meter.notched_ride(self, goal: Goal, reach: F64, notch: F64) -> Ride fails BadRide {
+  timeline = @timeline_for(goal, reach)
+  size = Notch.of(notch) else fail :notch
+  points = notched_points_for(@reading(), @marks(timeline), goal, reach, size)
+  Ride { frames_apart: @frames_apart(), points }
+}
+
+// Returns what a ride is worked out from, unless the request has to be refused.
+fn Meter.timeline_for(self, goal: Goal, reach: F64) -> read Timeline fails BadRide {
   if not is_setting(goal.target) { fail :target }
   if not is_setting(goal.ceiling) { fail :ceiling }
   if not 0.0 <= reach <= max_reach { fail :reach }
   recording = @recording else fail :not_begun_for_ride
   if @has_outrun(recording.value) { fail :outran_length }
 
-  Ride {
-    frames_apart: steps_per_second * @step_frames,
-    points: points_for(@reading(), @marks(recording.timeline), goal, reach),
-  }
+  recording.timeline
 }
+
+fn Meter.frames_apart(self) -> Int { steps_per_second * @step_frames }
 
 // The first channel has the most samples waiting, so half a frame counts as a whole one.
 fn Meter.has_outrun(self, recording: Recording) -> Bool {

@@ -82,6 +82,26 @@ test "a ride is refused for its target, its ceiling, its reach, and then its ite
   expect outran.ride(station, 0.0) fails :outran_length
 }
 
+test "a steady tone rides at its nearest notch, and one under -50 dB is still all pauses" {
+  ride = meter_of(tone(1000.0, -30.3, 60.5, rate)).notched_ride(station, 20.0, 0.5)
+  expect ride.frames_apart == 8_000 and ride.points.size == 62
+  expect ride.points.all(point => point.gain == 7.5 and is_about(point.over_target, 0.2, 0.02))
+  expect meter_of(tone(1000.0, -55.0, 60.0, rate)).notched_ride(station, 20.0, 0.5).points
+    == List.filled(61, Point { gain: 0.0, over_target: none })
+}
+
+test "a ride's notch is refused after every other reason" {
+  meter = meter_of([])
+  notch = each(0.0, -0.5, 0.09, 3.01, F64.nan())
+  expect meter.notched_ride(station, 20.0, notch) fails :notch
+  expect meter.notched_ride(Goal { ..station, target: 23.0 }, 20.0, notch) fails :target
+  expect meter.notched_ride(Goal { ..station, ceiling: 1.0 }, 20.0, notch) fails :ceiling
+  expect meter.notched_ride(station, 31.0, notch) fails :reach
+  expect Meter.new(rate, [0]).notched_ride(station, 20.0, notch) fails :not_begun_for_ride
+  outran = meter_of(silence(1.5, rate), seconds: 1)
+  expect outran.notched_ride(station, 20.0, notch) fails :outran_length
+}
+
 // Returns the samples with the ride applied, as README.md says to.
 fn applied(ride: Ride, samples: [F32], channels: Size = 1) -> List<F32> {
   List.filled_by(samples.size, at => {
@@ -132,6 +152,8 @@ test "a peak on either side of a point holds down both ends of its own second" {
   }
 }
 
+type NotchTenths = Int where 1 <= it <= 30
+
 // A burst of one channel's samples, near a point.
 type Second = Int where 0 <= it <= 2
 type Channels = Int where 1 <= it <= 3
@@ -141,6 +163,7 @@ test "metered again with its ride applied, an item has no peak over the ceiling"
   channels: Channels,
   bursts: [Burst; 3],
   end_offset: i8,
+  notch: NotchTenths,
 ) {
   set_time_limit(120s)
   layout = [u8(0), 4, 5][..channels]
@@ -153,9 +176,12 @@ test "metered again with its ride applied, an item has no peak over the ceiling"
   }
 
   samples.truncate(2 * rate * channels + Int(end_offset))
-  ride = meter_of(samples, layout).ride(Goal { target: -5.0, ceiling: -12.0 }, 30.0)
-  after = meter_of(applied(ride, samples, channels), layout).reading()
-  expect after.peak is some(peak) and peak <= -12.0
+  meter = meter_of(samples, layout)
+  goal = Goal { target: -5.0, ceiling: -12.0 }
+  for ride in [meter.ride(goal, 30.0), meter.notched_ride(goal, 30.0, F64(notch) / 10.0)] {
+    after = meter_of(applied(ride, samples, channels), layout).reading()
+    expect after.peak is some(peak) and peak <= -12.0
+  }
 }
 
 type Sound = music | speech | hiss

@@ -1,10 +1,11 @@
 // Decides how an item's gain moves from one second to the next.
 
-part ride_terms
+part notched_riding, ride_terms
 
 must not panic
 
 import ./gain { Goal, is_level_or_none, min_loudness_to_turn_up, single_gain, suggest_gain }
+import ./notches { Count, Notch, count_up_to, gain_of, max_notch, nearest_count }
 import ./reading { Reading }
 
 // A level within this many dB of the target is left alone.
@@ -104,14 +105,17 @@ pub fn points_for(reading: Reading, marks: [Mark], goal: Goal, reach: F64) -> Li
     every at in 1..gains.size { (gains[at] - gains[at - 1]).abs() <= 3.0 + 1e-9 }
   }
 
-  List.filled_by(marks.size, at => Point {
-    gain: gains[at],
-    over_target: marks[at].level.map(level => level + gains[at] - goal.target),
-  })
+  List.filled_by(marks.size, at => marks[at].point_with(gains[at], goal))
 }
 
-fn unridden(reading: Reading, points: Size, goal: Goal) -> List<Point> {
-  List.filled(points, Point { gain: single_gain(reading, goal).gain, over_target: none })
+fn Mark.point_with(self, gain: F64, goal: Goal) -> Point {
+  Point { gain, over_target: @level.map(level => level + gain - goal.target) }
+}
+
+fn unridden(reading: Reading, points: Size, goal: Goal, notch: Notch? = none) -> List<Point> {
+  single = single_gain(reading, goal)
+  gain = if notch is some(size) { single.notched(reading, goal, size).gain } else { single.gain }
+  List.filled(points, Point { gain, over_target: none })
 }
 
 fn wants_of(marks: [Mark], base: F64, target: F64, reach: F64) -> List<F64> {
