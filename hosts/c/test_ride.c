@@ -17,7 +17,8 @@ static void expect(bool is_true, const char *what, int line) {
 // The daemon relies on these numbers, so a new case goes last.
 _Static_assert(loudness_BadFormat_length == 3 && loudness_BadRide_target == 0 &&
                    loudness_BadRide_ceiling == 1 && loudness_BadRide_reach == 2 &&
-                   loudness_BadRide_not_begun_for_ride == 3 && loudness_BadRide_outran_length == 4,
+                   loudness_BadRide_not_begun_for_ride == 3 && loudness_BadRide_outran_length == 4 &&
+                   loudness_BadRide_notch == 5 && loudness_BadRequest_notch == 3,
                "a reason's number has changed");
 
 enum { RATE = 8000, DAY = loudness_max_ride_seconds };
@@ -66,6 +67,12 @@ static void add(loudness_Meter *meter, size_t from, size_t to, size_t block_size
 
 static loudness_Ride ask(const loudness_Meter *meter, double reach) {
   loudness_RideOrBadRide asked = loudness_Meter_ride(meter, &station, reach);
+  EXPECT(asked.kind == loudness_RideOrBadRide_ok);
+  return asked.ok;
+}
+
+static loudness_Ride ask_notched(const loudness_Meter *meter, double notch) {
+  loudness_RideOrBadRide asked = loudness_Meter_notched_ride(meter, &station, 20, notch);
   EXPECT(asked.kind == loudness_RideOrBadRide_ok);
   return asked.ok;
 }
@@ -143,6 +150,26 @@ static void test_a_link_after_a_song(void) {
   loudness_drop_Ride(&held_back);
 }
 
+static void test_a_link_after_a_song_in_notches(void) {
+  begin_with_song(120);
+  append_talk(120, -26);
+  loudness_Meter meter = new_meter();
+  add(&meter, 0, show_size, show_size);
+  loudness_Ride ride = ask_notched(&meter, 0.5);
+  loudness_drop_Meter(&meter);
+
+  EXPECT(ride.points.size == 241);
+  double rise[] = {-12.5, -10.5, -7.5, -4.5, -1.5};
+  for (int i = 0; i < 241; i++) {
+    EXPECT(ride.points.data[i].gain == (i < 120 ? -13 : i < 125 ? rise[i - 120] : 1));
+  }
+  loudness_F64OrNone at_120 = ride.points.data[120].over_target;
+  loudness_F64OrNone at_125 = ride.points.data[125].over_target;
+  EXPECT(at_120.is_some && fabs(at_120.value + 2.18) <= 0.02);
+  EXPECT(at_125.is_some && fabs(at_125.value + 2) <= 0.02);
+  loudness_drop_Ride(&ride);
+}
+
 static void test_a_long_talk_after_a_jingle(void) {
   begin_with_song(20);
   append_talk(300, -30);
@@ -173,6 +200,24 @@ static void test_talk_that_is_too_faint_to_count(void) {
   loudness_drop_Ride(&ride);
 }
 
+// `exact` is the meter's ride without a notch.
+static void check_in_notches(const loudness_Meter *meter, loudness_Ride exact, double notch) {
+  clock_t start = clock();
+  loudness_Ride ride = ask_notched(meter, notch);
+  double seconds = (double)(clock() - start) / CLOCKS_PER_SEC;
+  printf("In notches of %g dB, it took %.3f s.\n", notch, seconds);
+  EXPECT(seconds < 1);
+
+  EXPECT(ride.frames_apart == exact.frames_apart && ride.points.size == exact.points.size);
+  for (size_t i = 0; i < ride.points.size; i++) {
+    loudness_Point point = ride.points.data[i];
+    EXPECT(fabs(remainder(point.gain, notch)) <= 1e-6);
+    EXPECT(i == 0 || fabs(point.gain - ride.points.data[i - 1].gain) <= 3 + 1e-9);
+    EXPECT(point.over_target.is_some == exact.points.data[i].over_target.is_some);
+  }
+  loudness_drop_Ride(&ride);
+}
+
 // It has six hours of songs and links, twelve of room tone, and six more of songs and links.
 static void test_a_day(void) {
   begin_with_song(120);
@@ -194,6 +239,8 @@ static void test_a_day(void) {
   EXPECT(ride.points.size == DAY + 1 && has_gain(ride, DAY - 115, DAY, 1));
   EXPECT(is_pause(ride, DAY / 4 + 2, 3 * DAY / 4 - 1));
   EXPECT(has_gain(ride, DAY / 4 + 2, 3 * DAY / 4 - 1, -12.99));
+  double notches[] = {0.1, 0.7, 2, 3};
+  for (int i = 0; i < 4; i++) check_in_notches(&meter, ride, notches[i]);
   loudness_drop_Ride(&ride);
 
   add(&meter, 0, 1, 1);
@@ -205,6 +252,7 @@ static void test_a_day(void) {
 
 int main(void) {
   test_a_link_after_a_song();
+  test_a_link_after_a_song_in_notches();
   test_a_long_talk_after_a_jingle();
   test_a_long_pause_between_two_talks();
   test_talk_that_is_too_faint_to_count();
