@@ -30,8 +30,29 @@ dist/playout 44100 5.1 -23 -1 < /dev/null >> dist/playout.txt
   dist/synthesize show | dist/playout 48000 mono -23 -1 20
   echo "== a second of silence, ridden"
   head -c 44100 /dev/zero | dist/playout 11025 mono -23 -1 20
+  for item in archive dead; do
+    echo "== $item, in notches"
+    dist/synthesize $item | dist/playout --notch 0.5 48000 mono -23 -1
+  done
+  echo "== show, ridden in notches"
+  dist/synthesize show | dist/playout --notch 0.5 48000 mono -23 -1 20
 } >> dist/playout.txt
 diff hosts/c/playout.expected dist/playout.txt
+
+# Takes the gain's line that's expected, a tone's level, and any arguments for a notch.
+expect_gain() {
+  line=$1 level=$2
+  shift 2
+  dist/synthesize tone "$level" | dist/playout "$@" 8000 mono -23 -1 > dist/tone.txt
+  tail -n 1 dist/tone.txt > dist/gain.txt
+  echo "gain          $line" | diff - dist/gain.txt
+}
+
+expect_gain "+7.50 dB, on target, off by +0.20 dB" -30.3 --notch 0.5
+expect_gain "+7.00 dB, on target, off by -0.30 dB" -30.3 --notch 1
+expect_gain "+0.00 dB, on target, off by +0.10 dB" -22.9 --notch 0.5
+expect_gain "+0.00 dB, on target, off by +0.00 dB" -23.003 --notch 0.5
+expect_gain "+7.30 dB, on target" -30.3
 
 # Takes the message that's expected, the input's bytes, and playout's arguments.
 expect_refusal() {
@@ -49,6 +70,10 @@ expect_refusal "the target and the ceiling have to be from -70 to 0" '' 48000 mo
 expect_refusal "the target and the ceiling have to be from -70 to 0" '' 48000 mono 23 -1 31
 expect_refusal "the reach has to be from 0 to 30" '' 48000 mono -23 -1 31
 expect_refusal "the reach has to be from 0 to 30" '' 48000 mono -23 -1 far
+expect_refusal "the notch has to be from 0.1 to 3" '' --notch x 8000 mono -23 -1
+expect_refusal "the notch has to be from 0.1 to 3" '' --notch 0 8000 mono -23 -1 20
+expect_refusal "the reach has to be from 0 to 30" '' --notch 0 8000 mono -23 -1 31
+expect_refusal "the target and the ceiling have to be from -70 to 0" '' --notch 0 8000 mono 23 -1
 expect_refusal "the input has a sample that isn't audio" '\377\377\377\377' 48000 mono -23 -1
 expect_refusal "the input ends in the middle of a sample" '\0\0\0\0\0' 48000 mono -23 -1
 

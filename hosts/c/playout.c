@@ -1,5 +1,5 @@
 // A small caller. It meters one item, as a playout daemon would, and prints the suggested gain.
-// Given a reach, it prints a ride too.
+// Given a reach, it prints a ride too. Given a notch, its gains are whole numbers of notches.
 // The item is raw, interleaved 32-bit floats on standard input.
 #include <errno.h>
 #include <math.h>
@@ -69,11 +69,18 @@ static void print_level(const char *name, loudness_F64OrNone level) {
   else printf("%-12s %6s\n", name, "none");
 }
 
-static void print_suggestion(loudness_Suggestion suggestion) {
+// Keeps a distance that's too small to show from printing as -0.00.
+static double shown(double distance) { return fabs(distance) < 0.005 ? 0 : distance; }
+
+static void print_suggestion(loudness_NotchedSuggestion suggestion) {
   printf("%-12s %+6.2f dB, ", "gain", suggestion.gain);
   switch (suggestion.outcome.kind) {
     case loudness_Outcome_on_target:
-      puts("on target");
+      if (suggestion.over_target.is_some) {
+        printf("on target, off by %+.2f dB\n", shown(suggestion.over_target.value));
+      } else {
+        puts("on target");
+      }
       break;
     case loudness_Outcome_short_of_target:
       printf("and the ceiling leaves it %.2f dB short\n", suggestion.outcome.short_of_target);
@@ -92,9 +99,7 @@ static void print_ride(loudness_Ride ride, int64_t rate) {
     loudness_Point point = ride.points.data[i];
     printf("%9.3f s  %+6.2f dB, ", (double)i * ride.frames_apart / rate, point.gain);
     if (point.over_target.is_some) {
-      // This keeps a rounding error from printing as -0.00.
-      double over = fabs(point.over_target.value) < 0.005 ? 0 : point.over_target.value;
-      printf("%+.2f dB from the target\n", over);
+      printf("%+.2f dB from the target\n", shown(point.over_target.value));
     } else {
       puts("pause");
     }
@@ -102,23 +107,57 @@ static void print_ride(loudness_Ride ride, int64_t rate) {
 }
 
 static const char bad_goal[] = "the target and the ceiling have to be from -70 to 0";
+static const char bad_notch[] = "the notch has to be from 0.1 to 3";
 
-// Returns what went wrong, or NULL once `ride` is filled in.
+static const char *why_no_gain(loudness_BadRequest reason) {
+  return reason == loudness_BadRequest_reading ? "the reading is impossible"
+         : reason == loudness_BadRequest_notch ? bad_notch
+                                               : bad_goal;
+}
+
+// These two return what went wrong, or NULL once their last argument is filled in. `notch` is NULL
+// if there's none, and then a suggestion has no distance.
+static const char *find_gain(loudness_Reading reading, loudness_Goal goal, const char *notch,
+                             loudness_NotchedSuggestion *suggestion) {
+  if (notch) {
+    loudness_NotchedSuggestionOrBadRequest asked =
+        loudness_suggest_notched_gain(&reading, &goal, parse_level(notch));
+    if (asked.kind != loudness_NotchedSuggestionOrBadRequest_ok) return why_no_gain(asked.failed);
+    *suggestion = asked.ok;
+  } else {
+    loudness_SuggestionOrBadRequest asked = loudness_suggest_gain(&reading, &goal);
+    if (asked.kind != loudness_SuggestionOrBadRequest_ok) return why_no_gain(asked.failed);
+    *suggestion = (loudness_NotchedSuggestion){.gain = asked.ok.gain, .outcome = asked.ok.outcome};
+  }
+  return NULL;
+}
+
 static const char *find_ride(const loudness_Meter *meter, loudness_Goal goal, double reach,
-                             loudness_Ride *ride) {
-  loudness_RideOrBadRide asked = loudness_Meter_ride(meter, &goal, reach);
+                             const char *notch, loudness_Ride *ride) {
+  loudness_RideOrBadRide asked =
+      notch ? loudness_Meter_notched_ride(meter, &goal, reach, parse_level(notch))
+            : loudness_Meter_ride(meter, &goal, reach);
   if (asked.kind == loudness_RideOrBadRide_ok) {
     *ride = asked.ok;
     return NULL;
   }
   return asked.failed == loudness_BadRide_reach           ? "the reach has to be from 0 to 30"
          : asked.failed == loudness_BadRide_outran_length ? "an item over a day can't be ridden"
+         : asked.failed == loudness_BadRide_notch         ? bad_notch
                                                           : bad_goal;
 }
 
 int main(int argc, char **argv) {
+  const char *notch = NULL;
+  if (argc > 2 && strcmp(argv[1], "--notch") == 0) {
+    notch = argv[2];
+    argc -= 2;
+    argv += 2;
+  }
+
   if (argc != 5 && argc != 6) {
-    fputs("usage: playout RATE mono|stereo|5.1 TARGET_DB CEILING_DB [REACH_DB] < ITEM.f32\n",
+    fputs("usage: playout [--notch DB] RATE mono|stereo|5.1 TARGET_DB CEILING_DB [REACH_DB]"
+          " < ITEM.f32\n",
           stderr);
     return 2;
   }
@@ -141,21 +180,20 @@ int main(int argc, char **argv) {
   const char *problem = add_input(&made.ok);
   loudness_Reading reading = loudness_Meter_reading(&made.ok);
   loudness_Ride ride = {0};
-  if (has_reach && !problem) problem = find_ride(&made.ok, goal, parse_level(argv[5]), &ride);
-  loudness_drop_Meter(&made.ok);
-  if (problem) return complain(problem);
-
-  loudness_SuggestionOrBadRequest suggested = loudness_suggest_gain(&reading, &goal);
-  if (suggested.kind == loudness_SuggestionOrBadRequest_failed) {
-    return complain(suggested.failed == loudness_BadRequest_reading ? "the reading is impossible"
-                                                                    : bad_goal);
+  if (has_reach && !problem) {
+    problem = find_ride(&made.ok, goal, parse_level(argv[5]), notch, &ride);
   }
+  loudness_drop_Meter(&made.ok);
+
+  loudness_NotchedSuggestion suggestion = {0};
+  if (!problem) problem = find_gain(reading, goal, notch, &suggestion);
+  if (problem) return complain(problem);
 
   print_level("loudness", reading.loudness);
   print_level("range", reading.range);
   print_level("peak", reading.peak);
   print_level("sample peak", reading.sample_peak);
-  print_suggestion(suggested.ok);
+  print_suggestion(suggestion);
   if (has_reach) {
     print_ride(ride, rate);
     loudness_drop_Ride(&ride);

@@ -1,10 +1,11 @@
-// Writes an item for playout.c to meter, as mono 32-bit floats at 48 kHz.
+// Writes an item for playout.c to meter, as mono 32-bit floats at 48 kHz, or 8 kHz for a tone.
 #include <math.h>
 #include <stdint.h>
 #include <stdio.h>
+#include <stdlib.h>
 #include <string.h>
 
-enum { RATE = 48000 };
+enum { RATE = 48000, TONE_RATE = 8000 };
 
 static double sine(double hz, double time) { return sin(2 * M_PI * hz * time); }
 
@@ -54,7 +55,18 @@ static const struct {
   {"show", show, 20},
 };
 
+// Ten seconds of 1 kHz, which reads as `level` dB.
+static int write_tone(double level) {
+  for (long frame = 0; frame < 10 * TONE_RATE; frame++) {
+    float sample = (float)(pow(10, level / 20) * sine(1000, (double)frame / TONE_RATE));
+    if (fwrite(&sample, sizeof sample, 1, stdout) != 1) return 1;
+  }
+  return fflush(stdout) != 0;
+}
+
 int main(int argc, char **argv) {
+  if (argc == 3 && strcmp(argv[1], "tone") == 0) return write_tone(atof(argv[2]));
+
   for (size_t i = 0; argc == 2 && i < sizeof items / sizeof *items; i++) {
     if (strcmp(argv[1], items[i].name) != 0) continue;
 
@@ -65,6 +77,6 @@ int main(int argc, char **argv) {
     return fflush(stdout) != 0;
   }
 
-  fputs("usage: synthesize interview|music|archive|dead|show > ITEM.f32\n", stderr);
+  fputs("usage: synthesize interview|music|archive|dead|show|tone LEVEL_DB > ITEM.f32\n", stderr);
   return 2;
 }
