@@ -4,7 +4,10 @@ part notched_gain
 
 must not panic
 
-import ./notches { Notch, count_up_to, gain_of, nearest_count }
+import ./notches {
+  Notch, count_up_to, fewer_notches_fit, gain_of, is_in_notches, is_nearest, nearest_count,
+  under_the_nearest,
+}
 import ./reading { Reading }
 
 // A peak is kept this many dB under the ceiling, so that rounding can't carry it over when the

@@ -67,6 +67,18 @@ export fn Meter.ride(self, goal: Goal, reach: F64) -> Ride fails BadRide {
 
 // Suggests the same ride with each gain as a whole number of notches. `notch` is from 0.1 to 3 dB.
 export fn Meter.notched_ride(self, goal: Goal, reach: F64, notch: F64) -> Ride fails BadRide {
+  // A request is refused as it would be without a notch, and then for its notch.
+  claim succeeds == (@ride(goal, reach) succeeds and 0.1 <= notch <= 3.0)
+  claim if @ride(goal, reach) fails reason { fails own and own == reason }
+  claim if fails and @ride(goal, reach) succeeds { fails :notch }
+
+  claim if succeeds and @recording is some(kept) and Notch.of(notch) is some(good) {
+    identical(
+      result.points,
+      notched_points_for(@reading(), @marks(kept.timeline), goal, reach, good),
+    )
+  }
+
   timeline = @timeline_for(goal, reach)
   size = Notch.of(notch) else fail :notch
   points = notched_points_for(@reading(), @marks(timeline), goal, reach, size)

@@ -4,8 +4,14 @@ part notched_riding, ride_terms
 
 must not panic
 
-import ./gain { Goal, is_level_or_none, min_loudness_to_turn_up, single_gain, suggest_gain }
-import ./notches { Count, Notch, count_up_to, gain_of, max_notch, nearest_count }
+import ./gain {
+  Goal, is_level_or_none, margin_covers_rounding, min_loudness_to_turn_up, single_gain,
+  suggest_gain, suggest_notched_gain,
+}
+import ./notches {
+  Count, Notch, count_up_to, fewer_notches_fit, gain_of, is_in_notches, is_nearest, max_notch,
+  nearest_count, under_the_nearest,
+}
 import ./reading { Reading }
 
 // A level within this many dB of the target is left alone.
@@ -61,7 +67,9 @@ pub fn points_for(reading: Reading, marks: [Mark], goal: Goal, reach: F64) -> Li
   }
 
   claim if is_ridden {
-    every point in result { point.gain <= base_gain + reach }
+    every point in result {
+      point.gain <= base_gain + reach and point.gain.abs() <= 2000.0
+    }
   }
 
   // Only a peak or a neighbor leaves a point with less than it wants.
