@@ -31,6 +31,12 @@ The other items are `interview`, `music`, `dead` and `show`. `playout` reads any
        15.000 s   +5.48 dB, -5.53 dB from the target
        16.000 s   +5.48 dB, pause
 
+Put `--notch 0.5` first, with or without a reach, and the gains come in notches of 0.5 dB:
+
+    dist/synthesize tone -30.3 | dist/playout --notch 0.5 8000 mono -23 -1
+
+    gain          +7.50 dB, on target, off by +0.20 dB
+
 ## Call it from C
 
 ```c
@@ -123,6 +129,46 @@ bool apply_ride(const loudness_Meter *meter, float *samples, size_t frames, size
 - A point's `over_target` is how many dB over the target its gain leaves its level, and is negative
   for under. It's none at a pause. So if every point is a pause, it's the single gain's outcome that
   tells you whether the item is too quiet.
+
+## Ask with a notch
+
+If your mixer only takes gains in notches, give the notch as one more argument to these two calls:
+
+```c
+#include <stdio.h>
+#include "loudness.h"
+
+void log_gains(const loudness_Reading *reading, const loudness_Meter *meter) {
+  loudness_Goal goal = {.target = -23, .ceiling = -1};
+
+  loudness_NotchedSuggestionOrBadRequest single = loudness_suggest_notched_gain(reading, &goal, 0.5);
+  if (single.kind != loudness_NotchedSuggestionOrBadRequest_ok) return;
+  printf("%+.1f dB\n", single.ok.gain);
+  if (single.ok.over_target.is_some) printf("off by %+.2f dB\n", single.ok.over_target.value);
+
+  loudness_RideOrBadRide ride = loudness_Meter_notched_ride(meter, &goal, 20, 0.5);
+  if (ride.kind != loudness_RideOrBadRide_ok) return;
+  for (size_t i = 0; i < ride.ok.points.size; i++) printf("%+.1f dB\n", ride.ok.points.data[i].gain);
+  loudness_drop_Ride(&ride.ok);
+}
+```
+
+- The notch is from 0.1 to 3 dB. Any other is refused for its `notch`, after all the other reasons.
+- Each gain is the one that you'd get without a notch, taken to the nearest whole number of notches
+  from 0 dB. One that's halfway goes to the lower gain. A ride has the same points and pauses.
+- The single gain's `over_target` is how many dB over the target it leaves the item, and is negative
+  for under. It's none if the item is unmeasured. Every distance and shortfall is for the notched gain.
+- An item that misses the target only by going to the nearest notch is still `on_target`. One that's
+  short, too quiet or unmeasured stays so.
+
+**A gain goes under its nearest notch** in three cases, and only as far as it has to:
+- The nearest would leave a peak less than 0.01 dB under the ceiling. An item that was on target is
+  then `short_of_target`.
+- A ride would move more than 3 dB in a second. It moves by as many notches as fit in that, so in
+  notches of 2 it moves 2 dB a second, and in notches of 1.6 only 1.6. A voice then takes longer to
+  come up after a song, and can be several notches under its nearest on the way.
+- A pause would get more than the programme on either side of it wants. So between voices that want
+  +7.3 and get +7.5, a pause gets +7.
 
 ## How it measures
 
@@ -225,7 +271,7 @@ The limits of a ride are:
 
 ## What's proved
 
-**The ceiling and the target** (gain.stet, ceiling.stet)
+**The ceiling and the target,** without a notch (gain.stet, ceiling.stet)
 - The suggested gain never takes the reading's peak over the ceiling.
 - In every format, the sample peak is the level of the item's highest sample, in any channel and up
   to its very last one. The peak is the level of a height that's at least as great. How far the wave
@@ -236,7 +282,7 @@ The limits of a ride are:
 - The gain takes the reading's loudness to the target, or else you're told how far short it falls.
   The peak is then within 0.011 dB of the ceiling, or the item is too quiet and its gain is 0.
 
-**Rides** (riding.stet, rides.stet)
+**Rides,** without a notch (riding.stet, rides.stet)
 
 These go from each point's level and each second's peak, if none is NaN or beyond ±1000 dB, to the
 gains. Finding those levels and peaks in the audio is only tested, and so is the peak that an item
@@ -248,6 +294,20 @@ measures once its ride is applied.
 - However long a pause lasts, it gets no more than the nearest programme on either side wants. That it
   gets as much as rule 4 says is only tested.
 - An item that's unmeasured or under -50 dB gets a pause with its single gain at every point.
+
+**Notches** (notches.stet, notched_gain.stet, notched_riding.stet)
+
+For a ride, these go from its levels and peaks, as above. They allow up to 1e-8 dB for rounding.
+- Every gain is a whole number of notches, and every distance and shortfall is for that gain.
+- The peak stays under the ceiling, and an item that's unmeasured or under -50 dB is never turned up.
+  Its ride has a pause with its notched single gain at every point.
+- A ride still moves 3 dB a second at most, and no pause gets more than the nearest programme on either
+  side wants.
+- Each gain is at its nearest notch, or else it's lower, and a peak, a neighbor or what its point wants
+  leaves no room for one more. That a figure such as 7.35, which a float can't hold, counts as halfway
+  is only tested.
+- The single gain's outcome is of the same kind as without a notch, except that an item is short if
+  the ceiling keeps it from its nearest notch.
 
 **Chopping** (chopping.stet)
 - Cutting a block of valid samples in two, anywhere, leaves exactly the same meter, and so any
@@ -284,6 +344,8 @@ measures once its ride is applied.
 - A gain is refused exactly when a setting is out of range, or the reading has a loudness or a peak
   that's NaN or beyond ±1000 dB, or a loudness but no peak. That a meter's own reading is never like
   that is only tested.
+- With a notch, a gain or a ride is refused for the same reason as without one, and otherwise exactly
+  when the notch is out of range.
 - The library's code never panics, and no index or integer goes out of range. That leaves out running
   out of memory, and the generated C that takes each call. That no rate or layout makes that C abort
   is only tested. Adding a block and taking a reading always finish, and never allocate.
@@ -295,10 +357,11 @@ accuracy are tested too, and not proved. The peak finder is compared with a plai
 the whole method from the steps' powers to the loudness and the range (plain_meter.tests). Generated
 interviews, with jingles, bangs, shouts, softer voices and pauses, are compared with the plain
 average of all but their pauses. Generated shows' rides are compared with a plain version of the five
-rules (plain_ride.tests). Items are measured again after their gain or their ride is applied, with
-peaks on both sides of a point. test/hosts.sh runs the C callers, with several threads, long talks
-under a jingle or a bang, an hour-long pause, a day-long ride, the largest format, and every byte as
-the speaker of every channel.
+rules (plain_ride.tests), and so are notched rides, from generated levels and peaks. Items are measured
+again after their gain or their ride is applied, with peaks on both sides of a point. test/hosts.sh
+runs the C callers, with several threads, long talks under a jingle or a bang, an hour-long pause, a
+day-long ride with and without a notch, the largest format, and every byte as the speaker of every
+channel.
 
 All the test audio is synthesized (signals.tests and hosts/c/). It has sines, clicks and chords. The
 voices are a 140 Hz buzz in even syllables, and four talkers whose phrases and syllables vary at
