@@ -271,6 +271,8 @@ The limits of a ride are:
 
 ## What's proved
 
+All of this is about the library. `playout` and the C examples above aren't proved.
+
 **The ceiling and the target,** without a notch (gain.stet, ceiling.stet)
 - The suggested gain never takes the reading's peak over the ceiling.
 - In every format, the sample peak is the level of the item's highest sample, in any channel and up
@@ -284,28 +286,29 @@ The limits of a ride are:
 
 **Rides,** without a notch (riding.stet, rides.stet)
 
-These go from each point's level and each second's peak, if none is NaN or beyond ±1000 dB, to the
-gains. Finding those levels and peaks in the audio is only tested, and so is the peak that an item
-measures once its ride is applied.
+These proofs start from each point's level and each second's peak, and hold if none is NaN or beyond
+±1000 dB. Finding the levels, the peaks and the pauses in the audio is only tested. So are
+`frames_apart`, and the peak that an item measures once its ride is applied.
 - In an item that's ridden, the gains at both ends of each second keep its peak under the ceiling, and
   are within 3 dB of each other, apart from rounding.
-- A point that isn't a pause wants what rule 3 says. It never gets more, and gets less only if a peak
-  or a neighbor holds it down. You're told how far from the target that leaves it.
+- A point that isn't a pause wants the gain nearest the base that leaves it within 2 dB of the target,
+  as far as the reach allows. It never gets more, and gets less only if a peak or a neighbor holds it
+  down. You're told how far from the target that leaves it.
 - However long a pause lasts, it gets no more than the nearest programme on either side wants. That it
-  gets as much as rule 4 says is only tested.
+  isn't held lower than it needs to be is only tested.
 - An item that's unmeasured or under -50 dB gets a pause with its single gain at every point.
 
 **Notches** (notches.stet, notched_gain.stet, notched_riding.stet)
 
-For a ride, these go from its levels and peaks, as above. They allow up to 1e-8 dB for rounding.
+These allow up to 1e-8 dB for rounding. What's only tested of a ride is only tested with a notch too.
 - Every gain is a whole number of notches, and every distance and shortfall is for that gain.
 - The peak stays under the ceiling, and an item that's unmeasured or under -50 dB is never turned up.
   Its ride has a pause with its notched single gain at every point.
 - A ride still moves 3 dB a second at most, and no pause gets more than the nearest programme on either
   side wants.
-- Each gain is at its nearest notch, or else it's lower, and a peak, a neighbor or what its point wants
-  leaves no room for one more. That a figure such as 7.35, which a float can't hold, counts as halfway
-  is only tested.
+- Each gain is at its nearest notch. It's lower only where one more notch would pass the ceiling's
+  margin, move over 3 dB in a second or lift a pause too far. That a figure such as 7.35, which a float
+  can't hold, counts as halfway is only tested.
 - The single gain's outcome is of the same kind as without a notch, except that an item is short if
   the ceiling keeps it from its nearest notch.
 
@@ -316,29 +319,35 @@ For a ride, these go from its levels and peaks, as above. They allow up to 1e-8 
 **Pauses** (pauses.stet, long_pause.stet)
 - The loudness gate stops at the first band that's more than 10 dB under the average of the louder
   windows, with silence making those up to 20 s.
-- Once a meter is in a pause, its loudness stays exactly the same for as long as that goes on, and the
-  gain never takes that loudness over the target. A pause here is any audio whose windows are all
-  under that gate and aren't speech, by the rule of jumps. A pause's edges, its effect on the range,
-  and which sounds make those jumps are only tested, and some background does make them (see above).
+- Once a meter is in a pause, its loudness stays exactly the same for as long as that goes on. The
+  single gain never takes that loudness over the target, though a notch can add up to half a notch.
+
+A pause here is any audio whose windows are all under that gate, and whose level doesn't jump as
+speech does. A pause's edges, its effect on the range, and which sounds make those jumps are only
+tested. Some background does make them, such as far-off talk or a throbbing hum, and the proof says
+nothing about a pause that's filled with that.
 
 **Quiet speech** (windows.stet, quiet_speech.stet, pauses.stet)
 - Each step's 400 ms and 3 s windows are counted once, with their average power, and as speech
-  exactly when the rule of jumps says so. A 3 s window is speech if any 400 ms window in it is. How
-  samples become the steps' powers and held powers is only tested.
+  exactly when the level jumps as "Speech" above says. A 3 s window is speech if any 400 ms window in
+  it is. How samples become the steps' powers and held powers is only tested.
 - With a minute over the gate, no quiet speech is found, and the loudness is the average of just what
   passed the gate.
-- With less, quiet speech is found only if what passed the gate is within the limits of 40 s and eight
-  times, and some is always found if the loudest speech under the gate is enough for that. If that
-  speech is past the limits itself, nothing softer is found. Finding softer voices otherwise, and
-  adding what's found to the loudness and the range, are only tested. So is picking and adding up the
-  bands that those lengths are counted in, which the claims share with the code.
+- With less, quiet speech is found only if the loud parts come to under 40 s, and the rest is at least
+  eight times as long. The rest is the speech under the gate and whatever else passed the gate, even
+  steady music. So it isn't proved that there's eight times as long of *speech*.
+- If the loudest speech under the gate is enough for that, quiet speech is always found. If that speech
+  is itself too long to be a loud part over softer voices, they're left out.
+
+Counting those lengths, finding softer voices, and adding what's found to the loudness and the range
+are only tested.
 
 **Refusals and crashes** (loudness.stet, gain.stet, rides.stet)
 - A format is refused exactly when its rate, its number of channels or a speaker is out of range,
   and the reason is the first of those that's wrong. For a ride, its length comes after those.
-- A ride is refused exactly when a setting is out of range, the meter keeps nothing for one, or the
-  frames that it has counted are over its limit, and the reason is the first of those. That the count
-  and the limit are the item's frames and its longest length is only tested.
+- A ride is refused exactly when a setting is out of range, or the meter's record says that the item
+  wasn't begun for a ride or has outrun its length. The reason is the first of those. That the meter
+  keeps that record correctly is only tested.
 - A block is refused exactly when it has a bad sample. You're told the first, and the meter is
   unchanged.
 - A gain is refused exactly when a setting is out of range, or the reading has a loudness or a peak
