@@ -82,8 +82,8 @@ voices, layouts and the C boundary. The settings, a tone and talk are as above. 
 - **Got:** loudness -32.75, and +9.75 dB, "on target", which airs the voice at -10. Two other seeds, and
   the like at 48,000 Hz, are within 0.1 dB. With hiss 11 dB under the crackle it's +8.23. Between two
   talks of 120 s at -20, the single gain is right, but the ride has no pauses, and gives the crackle +17.
-  With white noise it has 599 pauses, at -3. From 20 to 200 clicks a second, the short voice gets +4.7 or
-  more. At 10 and at 500 the answer is right.
+  With white noise it has 599 pauses, at -3. With crackle at -46 and 20 to 200 clicks a second, the short
+  voice gets +4.7 or more. With 10 or 500 the answer is right.
 
 **2. A jingle hides half an hour of clean speech, if that has five, seven or eight even syllables a second.**
 - **Input:** a tone of 10 s at -10, then 1,800 s of the tests' own buzz, with n syllables a second in
@@ -128,8 +128,9 @@ gets +2, but +8.83 with a tone of 10 s at -10 first. Either way, a ride gives th
   channel. The layout changed nothing. The loudness kept within 0.5 dB but for two cases, of 2.3 and
   3.6 dB, whose parts lie about at the gate and at the eight times, where the reading changes abruptly.
 - The ranges of two levels and of long fades, which were within 0.1 dB of the known answers.
-- Regular clicks, from 5 to 80 a second, which stay a pause. Offsets of up to 30% under quiet talk. The
-  filter's response at five rates, which agree within 0.5 dB.
+- Regular clicks, from 5 to 80 a second, which stay a pause. The filter's response at five rates, which
+  agree within 0.5 dB. A steady offset under 30 s of talk at -45, which added 0.2 dB at most, though one
+  of 30% added 2.6 dB to only 2 s of it.
 - The tests' four talkers as a link between songs, which a ride lifts even over noise that's 10 dB down.
 - From C: flush-to-zero, each rounding mode and floating-point traps, which changed no answer and were
   left as they were set. Running out of memory inside `loudness_TRY`, and four threads asking one meter,
