@@ -1,13 +1,5 @@
 # Notes
 
-## Open questions
-The notch ticket asks for the nearest notch, which can break rules 2, 11 and 12. It doesn't name them,
-so they're kept, and just there a gain goes lower (rule 14). Is that what you want?
-- **The ceiling.** A loudness of -36 with a peak of -4.4 has room for +3.39 under a ceiling of -1. In
-  notches of 0.5 it gets +3, and not +3.5. The 0.01 dB margin is kept too, so a peak of -4 gets +2.5.
-- **3 dB a second.** In notches of 2, the nearest could move 4 dB in a second, so a ride moves only 2.
-- **Pauses.** Between voices that want +7.3 and get +7.5, a pause gets +7.
-
 ## Rules that must always hold
 1. However long a pause in an interview goes on, it never gets the voices turned up, if it's under
    the gate and isn't taken for speech. The limits are:
@@ -31,7 +23,8 @@ so they're kept, and just there a gain goes lower (rule 14). Is that what you wa
    may.
 7. Loud parts of 30 s or less, such as a jingle or a bang, are measured along with ten times as long
    of speech, for loudness and range, down to the floor. There's a margin, up to 40 s and down to
-   eight times, and past that the quiet stretch is a pause. The limits are:
+   eight times, and past that the quiet stretch is a pause. Whatever passes the gate and isn't a loud
+   part counts toward the eight times, even steady music. The limits are:
    - Rule 9 comes first, whatever fills its minute.
    - A guest who's more than 10 dB under 40 s of the host is a pause, with or without a jingle.
    - Speech is told by its jumps in level, so some is missed. Quick talk over noise can need 12 times

@@ -195,9 +195,10 @@ That has two limits:
 **Quiet speech** is what a jingle or a bang leaves under the gate. The rule is:
 
 > If less than a minute passes the gate, the speech under it is measured too, provided that the loud
-> parts come to under 40 s, and there's at least eight times as long of speech.
+> parts come to under 40 s, and the rest is at least eight times as long.
 
-The loud parts are what's more than 10 dB over that speech's average. The speech has a gate of its
+The loud parts are what's more than 10 dB over that speech's average. The rest is that speech, and
+whatever passes the gate and isn't a loud part, even steady music. The speech has a gate of its
 own, 10 dB down, and counts down to the -70 dB floor. If there's softer speech under that gate, the
 rule is applied again without the loud parts. So a jingle's length doesn't count against the voices
 after it. Steady sound under the first gate stays a pause, even if it's as loud as the speech.
@@ -208,7 +209,7 @@ the window. That's the power over 180 Hz (a second-order high-pass, Q 0.71) in t
 a step's five slices, and at least -100 dB. Clicks are too brief to move it, and rumble too deep.
 
 So **to be measured alone**, a part has to be more than 10 dB over the rest (20 dB, if it lasts only
-2 s). If the rest is speech, the part also has to last 40 s, or over an eighth as long as the speech.
+2 s). If the rest is speech, the part also has to last 40 s, or over an eighth as long as the rest.
 The limits are:
 - The reading changes abruptly at those lengths. A jingle of 39 s is averaged with half an hour of
   quiet talk, and one of 41 s is all that's measured.
@@ -335,7 +336,7 @@ nothing about a pause that's filled with that.
   passed the gate.
 - With less, quiet speech is found only if the loud parts come to under 40 s, and the rest is at least
   eight times as long. The rest is the speech under the gate and whatever else passed the gate, even
-  steady music. So it isn't proved that there's eight times as long of *speech*.
+  steady music.
 - If the loudest speech under the gate is enough for that, quiet speech is always found. If that speech
   is itself too long to be a loud part over softer voices, they're left out.
 

@@ -35,6 +35,11 @@ static double speech(double time) {
   return syllables * (2 * fmod(140 * time, 1) - 1);
 }
 
+// The tone, on for 200 ms and then off for 200 ms.
+static double beeps(double time) {
+  return lround(time * RATE) / (RATE / 5) % 2 == 0 ? tone(time) : 0;
+}
+
 // `level` is the loudness that the part reads alone.
 typedef struct {
   double (*sample_at)(double time);
@@ -159,9 +164,15 @@ static void test_pauses(void) {
   expect_on_target("far-off speech", answer, -20.0, -3.0);
 }
 
+static void test_music_counts_toward_the_eight_times(void) {
+  Answer answer = MEASURE({tone, 6, -10}, {tone, 30, -24}, {beeps, 25, -30});
+  expect_on_target("a jingle, music and talk", answer, -19.17, -3.83);
+}
+
 int main(void) {
   test_jingles();
   test_a_bang();
   test_pauses();
+  test_music_counts_toward_the_eight_times();
   return failures > 0;
 }
