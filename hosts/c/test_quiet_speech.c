@@ -169,10 +169,35 @@ static void test_music_counts_toward_the_eight_times(void) {
   expect_on_target("a jingle, music and talk", answer, -19.17, -3.83);
 }
 
+static void test_a_second_voice(void) {
+  Part jingle = {tone, 5, -10}, presenter = {beeps, 10, -20}, clip = {beeps, 40, -31};
+  expect_on_target("a bulletin", MEASURE(presenter, clip), -25.85, 2.85);
+  expect_on_target("a jingle first", MEASURE(jingle, presenter, clip), -19.4, -3.6);
+  expect_on_target("a jingle last", MEASURE(presenter, clip, jingle), -19.4, -3.6);
+
+  Answer answer = MEASURE(presenter, jingle, clip);
+  expect_on_target("a jingle between", answer, -19.4, -3.6);
+  expect_near("a jingle between", "range", answer.range, 21, 0.3);
+
+  answer = MEASURE(jingle, presenter, clip, {room_tone, 10 * MINUTE, -45});
+  expect_on_target("a bulletin and a pause", answer, -19.4, -3.6);
+}
+
+static void test_pauses_after_a_jingle(void) {
+  Part jingle = {tone, 5, -10}, host = {beeps, 30, -20}, far_off = {beeps, 100, -45};
+  expect_on_target("far-off talk", MEASURE(host, far_off), -20.01, -2.99);
+  expect_on_target("a jingle and far-off talk", MEASURE(jingle, host, far_off), -16.47, -6.53);
+
+  Answer answer = MEASURE(jingle, {beeps, 10, -20}, {room_tone, 40, -31});
+  expect_on_target("a jingle and noise", answer, -14.03, -8.97);
+}
+
 int main(void) {
   test_jingles();
   test_a_bang();
   test_pauses();
   test_music_counts_toward_the_eight_times();
+  test_a_second_voice();
+  test_pauses_after_a_jingle();
   return failures > 0;
 }
