@@ -426,3 +426,70 @@ test "quick talk has to be 10 times as long as a jingle, breaths included, or 12
   expect loudness_of(item[..100 + enough]) < -9.0
   expect loudness_of(item[..100 + 790]) > -1.0
 }
+
+// A steady sound is put somewhere in a talk. It's from 4 dB under the first voice to 30 dB over,
+// and lasts up to 30 s, or a tenth as long as the talk.
+type Rise = Int where -4 <= it <= 30
+data Sound { rise: Rise, length: Percent, place: Percent }
+
+fn Sound.put_in(self, talk: [Step]) -> List<Step> {
+  // A sound that's both brief and soft can't be told from a syllable.
+  shortest = if @rise >= 14 { 1 } else if @rise >= 10 { 4 } else { 20 }
+  steps = max(shortest, min(talk.size / 10, 300) * @length / 100)
+  at = talk.size * @place / 100
+  talk[..at] + part(jingle(), first_level + F64(@rise), steps) + talk[at..]
+}
+
+// A bulletin's presenter is followed by a reporter who's a little softer, and then by a clip that's
+// softer still. The clip lasts 20 s, and `clip_times` as long as the presenter on top.
+const first_level = -30.05
+
+type PresenterSteps = Int where 30 <= it <= 450
+type Times = Int where 1 <= it <= 12
+type ClipDrop = Int where 5 <= it <= 25
+
+data Bulletin {
+  presenter_steps: PresenterSteps,
+  reporter_steps: u8,
+  clip_times: Times,
+  drop: ClipDrop,
+}
+
+// `strain` makes the clip harder to measure, by that many dB and seconds of the presenter.
+fn Bulletin.steps(self, strain: Int = 0) -> List<Step> {
+  part(even_speech, first_level, @presenter_steps + 10 * strain)
+    + part(even_speech, first_level - F64(@drop) / 4.0, Int(@reporter_steps))
+    + part(even_speech, first_level - F64(@drop + strain), 200 + @clip_times * @presenter_steps)
+}
+
+test "a jingle or a bang never gets a voice set aside that's measured without it" (
+  bulletin: Bulletin,
+  sound: Sound,
+) {
+  // A sound spoils the windows at its edges, so a talk that's only just measured may not be.
+  if not [0, 1].all(strain => reads_as_a_whole(bulletin.steps(strain))) { return }
+
+  steps = sound.put_in(bulletin.steps())
+  item = List.filled(10, Step {}) + steps + List.filled(3, Step {})
+  if over_gate(item, 4, 10.0).size >= 600 {
+    expect reads_by_level_alone(item)
+  } else {
+    powers = List.filled_by(item.size - 29, at => power_in(item[at..at + 30]))
+    expect is_about(windows_of(item).loudness(), decibels(steps), 0.3)
+    expect is_about(windows_of(item).range(), range_of(powers.sorted().reversed()), 0.3)
+  }
+}
+
+test "nor does it get far-off talk measured that's a pause without it" (
+  host_steps: PresenterSteps,
+  share: Percent,
+  sound: Sound,
+) {
+  longest = if host_steps >= 420 { 18_000 } else { 7 * (host_steps - 20) }
+  far_off = part(even_speech, first_level - 25.0, longest * share / 100)
+  item = sound.put_in(part(even_speech, first_level, host_steps) + far_off)
+
+  // Each edge of a pause counts as up to 0.3 s of silence.
+  power = (power_in(item) - power_in(far_off)) / F64(item.size - far_off.size + 12)
+  expect loudness_of(item + List.filled(3, Step {})) >= 10.0 * power.log10()
+}
