@@ -3,9 +3,10 @@
 // A gate that hangs from the whole item's average sinks as the pauses grow, until it lets the room
 // tone in. This one works down from the loudest windows, and stops at the first level that's too
 // far below those it has taken. It never looks at what's under that, so pauses can't move it.
-// Speech that a short loud part leaves under the gate is found by quiet_speech.stet.
+// Speech that a short loud part leaves under the gate is found by quiet_speech.stet and
+// loud_sounds.stet.
 
-part pauses, quiet_speech, totals
+part loud_sounds, pauses, quiet_speech, totals
 
 must not panic
 
@@ -29,21 +30,47 @@ const range_gate = 0.01
 fn power_of(level: F64) -> F64 { F64(10).pow(level / 10.0) }
 
 // `is_tail` says that the sound which gave the window its power is over before its last step.
-pub data Window { power: F64, is_speech: Bool = false, is_tail: Bool = false }
+// syllables.stet says what the other three mean.
+pub data Window {
+  power: F64,
+  is_speech: Bool = false,
+  is_voice: Bool = false,
+  is_steady: Bool = false,
+  is_tail: Bool = false,
+}
 
 // Some windows' number and total power, and how many of them are tails. The numbers are floats so
 // that they can't overflow, and they're exact for millions of years of audio.
-data Tally { windows: F64 = 0.0, power: F64 = 0.0, tails: F64 = 0.0 }
+data Tally {
+  windows: F64 = 0.0,
+  power: F64 = 0.0,
+  tails: F64 = 0.0,
+  has_voice: Bool = false,
+  has_steady: Bool = false,
+}
 
 fn Tally.plus(self, other: Tally) -> Tally {
   Tally {
     windows: @windows + other.windows,
     power: @power + other.power,
     tails: @tails + other.tails,
+    has_voice: @has_voice or other.has_voice,
+    has_steady: @has_steady or other.has_steady,
   }
 }
 
 fn Tally.average(self) -> F64 { @power / @windows }
+
+// Without its tails, a part has as many windows as steps.
+fn Tally.steps(self) -> F64 { @windows - @tails }
+
+// Says whether a gate that has taken these windows stops at a band. `gate` is the fraction of their
+// average power that the band has to reach.
+fn Tally.keeps_out(self, band: Size, gate: F64) -> Bool {
+  require band < band_count
+
+  edges[band] < gate * @power / max(@windows, min_windows)
+}
 
 // The average power in dB.
 fn Tally.level(self) -> F64? {
@@ -76,14 +103,20 @@ pub fn Histogram.add(edit self, window: Window) {
 
   band = band_of(window.power)
   if band < band_count {
-    one = Tally { windows: 1.0, power: window.power, tails: if window.is_tail { 1.0 } else { 0.0 } }
+    one = Tally {
+      windows: 1.0,
+      power: window.power,
+      tails: if window.is_tail { 1.0 } else { 0.0 },
+      has_voice: window.is_voice,
+      has_steady: window.is_steady,
+    }
+
     @bands[band] = @bands[band].plus(one)
     if window.is_speech { @speech[band] = @speech[band].plus(one) }
   }
 }
 
-// Works down from the band `top`. `gate` is the fraction of the average power that a band has to
-// reach.
+// Works down from the band `top`.
 fn programme(bands: [Tally], gate: F64, top: Size = 0) -> Programme {
   require bands.size == band_count, top <= band_count
 
@@ -97,10 +130,7 @@ fn programme(bands: [Tally], gate: F64, top: Size = 0) -> Programme {
       programme_from(bands, gate, top, Tally {}),
     )
 
-    if edges[band] < gate * total.power / max(total.windows, min_windows) {
-      return Programme { bands: band, total }
-    }
-
+    if total.keeps_out(band, gate) { return Programme { bands: band, total } }
     total = total.plus(bands[band])
   }
 
@@ -108,8 +138,9 @@ fn programme(bands: [Tally], gate: F64, top: Size = 0) -> Programme {
 }
 
 // The windows that may be measured: all those in the bands over the gate, and only speech in the
-// rest. Other sound under the gate is out of its reach, so it's always a pause.
-data Gated { over_gate: [Tally], speech: [Tally] }
+// rest. Other sound under the gate is out of its reach, so it's always a pause. With
+// `skips_steady`, a band that has steady sound gives only its speech too.
+data Gated { over_gate: [Tally], speech: [Tally], skips_steady: Bool = false }
   where over_gate.size <= band_count and speech.size == band_count
 
 fn Histogram.gated(self, gate: F64) -> Gated {
@@ -119,7 +150,8 @@ fn Histogram.gated(self, gate: F64) -> Gated {
 fn Gated.at(self, band: Size) -> Tally {
   require band < band_count
 
-  if band < @over_gate.size { @over_gate[band] } else { @speech[band] }
+  is_whole = band < @over_gate.size and not (@skips_steady and @over_gate[band].has_steady)
+  if is_whole { @over_gate[band] } else { @speech[band] }
 }
 
 // Adds up the bands from `top` until `bottom`.
@@ -156,14 +188,15 @@ pub fn Histogram.gate(self) -> F64 { edges[programme(@bands, loudness_gate).band
 // Returns the measured windows' average power in dB, or none if no window was over the floor.
 pub fn Histogram.loudness(self) -> F64? {
   gated = @gated(loudness_gate)
-  gated.measured(loudness_gate, gated.quiet_speech()).level()
+  gated.measured(loudness_gate, gated.quietest_measured()).level()
 }
 
 // Returns the dB between the loudest 5% and the quietest 10% of the measured windows, or none if no
 // window was over the floor. The windows `for_loudness` decide whether there's quiet speech.
 pub fn Histogram.range(self, for_loudness: Histogram) -> F64? {
   gated = @gated(range_gate)
-  windows = gated.measured(range_gate, for_loudness.gated(loudness_gate).quiet_speech()).windows
+  quiet_speech = for_loudness.gated(loudness_gate).quietest_measured()
+  windows = gated.measured(range_gate, quiet_speech).windows
   if windows == 0.0 { return none }
 
   loud = gated.band_at_rank(0.05 * windows)

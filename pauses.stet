@@ -163,6 +163,6 @@ pub fn a_minute_is_measured_alone(histogram: Histogram) -> ProofOnly<Bool> {
   }
 
   proof_only(
-    gated.quiet_speech() is none and identical(histogram.loudness(), over_gate.total.level())
+    gated.quietest_measured() is none and identical(histogram.loudness(), over_gate.total.level())
   )
 }

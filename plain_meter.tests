@@ -4,13 +4,20 @@
 import ./weighting { Step }
 
 // `top` is the level at the top of the window's band.
-data Window { power: F64, top: F64, is_speech: Bool, is_tail: Bool }
+data Window {
+  power: F64,
+  top: F64,
+  is_speech: Bool,
+  is_voice: Bool,
+  is_steady: Bool,
+  is_tail: Bool,
+}
 
 pub data Levels { loudness: F64?, range: F64? }
 
 pub fn measure(steps: [Step]) -> Levels {
   short = windows_of(steps, 4)
-  speech = quiet_speech(short)
+  speech = quietest_measured(short)
   for_loudness = measured(short, 10.0, speech)
   for_range = measured(windows_of(steps, 30), 20.0, speech)
   Levels {
@@ -73,14 +80,19 @@ fn speech_in(steps: [Step]) -> List<Bool> {
 // Returns the windows of `size` steps that are over the floor, loudest first.
 fn windows_of(steps: [Step], size: Size) -> List<Window> {
   speech = speech_in(steps)
+  jumps = jumps_in(steps.map(step => step.power), 0.0)
   var windows = List<Window>()
   for end in size..=steps.size {
     power = steps[end - size..end].sum(step => step.power) / F64(size)
     level = 10.0 * power.log10()
     is_speech = speech[end - size + 3..end].has(true)
+    is_voice = is_speech
+      and jumps[..end - 4].last_items(10).count(jump => jump) >= 3
+      and steps[..max(end - 14, 0)].last_items(16).any(step => step.power >= power)
+    is_steady = not jumps[..end].last_items(15).has(true)
     is_tail = steps[end - 1].power < power / 10.0
     if level >= -70.0 {
-      windows.push(Window { power, top: band_top(level), is_speech, is_tail })
+      windows.push(Window { power, top: band_top(level), is_speech, is_voice, is_steady, is_tail })
     }
   }
 
@@ -103,6 +115,51 @@ fn passing(windows: [Window], gate_db: F64) -> Size {
 }
 
 // Returns the level of the quietest speech that's to be measured under the gate.
+fn quietest_measured(windows: [Window]) -> F64? {
+  if passing(windows, 10.0) >= 600 { return none }
+
+  var levels = List<F64>()
+  if quiet_speech(windows) is some(level) { levels.push(level) }
+  for (sounds, talk) in sounds_and_talks(windows) {
+    passed = talk[..passing(talk, 10.0)]
+    padded = average(passed) + 10.0 * min(F64(passed.size) / 200.0, 1.0).log10()
+    level = min(padded, quiet_speech(talk) else padded)
+    loud = sounds.count(window => not window.is_tail)
+    if loud < 400 and measured(windows, 10.0, level).size - loud >= 8 * loud { levels.push(level) }
+  }
+
+  levels.min()
+}
+
+pub fn has_loud_sounds(steps: [Step]) -> Bool {
+  not sounds_and_talks(windows_of(steps, 4)).is_empty()
+}
+
+// Returns each way to split what may be measured into some loud sounds and a talk.
+fn sounds_and_talks(windows: [Window]) -> List<(List<Window>, List<Window>)> {
+  voice = windows.first_where(window => window.is_voice) else return []
+  passed = windows[..passing(windows, 10.0)]
+  heard = passed + windows[passed.size..].filter(window => window.is_speech)
+  var steady_tops = passed.filter(window => window.is_steady).map(window => window.top)
+  steady_tops.dedup()
+
+  // The half band keeps rounding out of it.
+  limit = if heard[0].top > voice.top + 6.05 { voice.top + 1.05 } else { 100.0 }
+  splits = [steady_tops[..0], steady_tops[..]].map(
+    tops => (
+      heard.filter(window => window.is_loud_sound(limit, tops)),
+      heard.filter(window => not window.is_loud_sound(limit, tops)),
+    )
+  )
+
+  splits.filter(((sounds, _)) => not sounds.is_empty())
+}
+
+fn Window.is_loud_sound(self, limit: F64, steady_tops: [F64]) -> Bool {
+  @top > limit or (not @is_speech and steady_tops.has(@top))
+}
+
+// Returns the level of the quietest speech that's under brief loud parts.
 fn quiet_speech(windows: [Window]) -> F64? {
   var layers: List<List<Window>> = [copy windows[..passing(windows, 10.0)]]
   if layers[0].size >= 600 { return none }

@@ -40,14 +40,13 @@ spec fn Gated.power_under(self, layer: Layer) -> F64 {
   speech.power / speech.windows
 }
 
-// Returns the average power of the quietest speech that's to be measured under the gate, if any.
-fn Gated.quiet_speech(self) -> F64? {
-  spec first = Layer { top: 0, bottom: @over_gate.size }
-
-  claim if total_of(self, 0, first.bottom).windows >= 600.0 { result is none }
+// Returns the average power of the quietest speech that's under brief loud parts, if any. `first`
+// is what passed the gate.
+fn Gated.quiet_speech(self, first: Layer) -> F64? {
+  claim if total_of(self, first.top, first.bottom).windows >= 600.0 { result is none }
 
   // With under a minute over the gate, the speech just under it is enough if it meets the rule.
-  claim if total_of(self, 0, first.bottom).windows < 600.0
+  claim if total_of(self, first.top, first.bottom).windows < 600.0
       and @speech_under(first).total.windows != 0.0
       and @is_brief_beside(first, @speech_under(first).bands) {
     result is not none
@@ -66,11 +65,11 @@ fn Gated.quiet_speech(self) -> F64? {
     result is none or identical(result, some(@power_under(first)))
   }
 
-  if @total(0, @over_gate.size).windows >= ample_windows { return none }
+  if @total(first.top, first.bottom).windows >= ample_windows { return none }
 
   // Brief loud parts get the next layer measured. What's left is then judged without them, so that
   // a jingle's length is never added to a host's.
-  var found: F64? = none, layer = Layer { top: 0, bottom: @over_gate.size }
+  var found: F64? = none, layer = first
   loop {
     decreases band_count - layer.bottom
     invariant if found is none { layer == first } else { @is_brief(first) }
@@ -109,11 +108,9 @@ fn Gated.end_of_brief_loud_parts(self, layer: Layer) -> Size? {
     until = lower.bands
 
     // The gate may have cut through the speech, so only what's 10 dB over that counts as loud.
-    // Without its tails, a part has as many windows as steps.
     speech = @total(layer.bottom, until)
     end = min(layer.bottom, band_of(speech.average() / loudness_gate))
-    loud = @total(layer.top, end)
-    loud_steps = loud.windows - loud.tails
+    loud_steps = @total(layer.top, end).steps()
     whole = @total(layer.top, until)
     if loud_steps < max_loud_steps and whole.windows >= min_whole_to_loud * loud_steps {
       return end

@@ -12,6 +12,9 @@ const second_steps = 10
 const min_held_jumps = 4
 const min_power_jumps = 3
 
+// Talk hardly ever goes this long without a jump.
+const steady_steps = 15
+
 // A held power counts as no less than this, which is -100 dB. The filters die away in the silence
 // after a click, and each step of that would be a jump.
 pub const min_held = 1e-10
@@ -28,6 +31,24 @@ pub fn is_speech(powers: [F64], held: [F64], window_steps: Size) -> Bool {
   jumps(held, window_steps) > 0
     and jumps(held, second_steps) >= min_held_jumps
     and jumps(powers, second_steps) >= min_power_jumps
+}
+
+// Says whether a window of speech, with this `power`, is a voice: the second before it jumps too,
+// and a step before that is as loud. A bang passes for speech if it breaks into some, but isn't a
+// voice.
+pub fn is_voice(power: F64, powers: [F64], window_steps: Size) -> Bool {
+  require window_steps + second_steps < powers.size
+
+  jumps(powers[window_steps..], second_steps) >= min_power_jumps
+    and powers[window_steps + second_steps..].any(earlier => earlier >= power)
+}
+
+// Says whether the latest sound is steady, as a jingle is. Much that isn't speech isn't steady
+// either, such as the start of a phrase.
+pub fn is_steady(powers: [F64]) -> Bool {
+  require steady_steps < powers.size
+
+  jumps(powers, steady_steps) == 0
 }
 
 // How many of the latest `steps` steps are over 3 dB from the one before, as README.md words it.

@@ -28,6 +28,8 @@ spec fn Tally.has_gained(self, before: Tally, window: Window) -> Bool {
   identical(@windows, before.windows + 1.0)
     and identical(@power, before.power + window.power)
     and identical(@tails, before.tails + if window.is_tail { 1.0 } else { 0.0 })
+    and @has_voice == (before.has_voice or window.is_voice)
+    and @has_steady == (before.has_steady or window.is_steady)
 }
 
 spec fn sum_of(bands: [Tally], count: Size) -> Tally {

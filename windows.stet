@@ -34,7 +34,15 @@ pub type Windows {
 spec fn Windows.short(self) -> Window {
   power = @powers[..4].sum() / 4.0
   is_speech = jumps_in(@held, 4) > 0 and jumps_in(@held, 10) >= 4 and jumps_in(@powers, 10) >= 3
-  Window { power, is_speech, is_tail: @powers[0] < 0.1 * power }
+  Window {
+    power,
+    is_speech,
+    is_voice: is_speech
+      and jumps_in(@powers[4..], 10) >= 3
+      and @powers[14..].any(earlier => earlier >= power),
+    is_steady: jumps_in(@powers, 15) == 0,
+    is_tail: @powers[0] < 0.1 * power,
+  }
 }
 
 // The latest 3 s, which hold 27 short windows.
@@ -112,7 +120,13 @@ pub fn Windows.latest(self) -> Window {
 
   power = mean(@powers[..loudness_steps])
   is_speech = syllables.is_speech(@powers, @held, loudness_steps)
-  Window { power, is_speech, is_tail: @powers[0] < tail_ratio * power }
+  Window {
+    power,
+    is_speech,
+    is_voice: is_speech and syllables.is_voice(power, @powers, loudness_steps),
+    is_steady: syllables.is_steady(@powers),
+    is_tail: @powers[0] < tail_ratio * power,
+  }
 }
 
 fn push_front(edit values: [F64; kept_steps], newest: F64) {

@@ -257,11 +257,13 @@ test "a talk of 55 s that a gate cuts in two is measured with the far-off talk u
   expect reads_as_a_whole(item)
 }
 
-test "two voices that share a layer are measured without the talk if they come to 40 s" {
+test "a bang that gets two voices into one layer of 40 s doesn't hide the talk under them" {
   opening: Opening = [(11, 17), (293, 14), (155, 14)]
   show = Show { opening, has_beat: true, talk_steps: 410, far_off_steps: 0 }
-  (item, heard) = show.steps(speech())
-  expect loudness_of(item).is_near(decibels(heard[..459]), 0.5)
+  (item, _) = show.steps(speech())
+  without_bang = item[21..]
+  expect not plain_meter.has_loud_sounds(without_bang) and reads_as_a_whole(without_bang)
+  expect reads_as_a_whole(item)
 }
 
 // Speech whose every window has just the same level.
@@ -471,6 +473,7 @@ test "a jingle or a bang never gets a voice set aside that's measured without it
 
   steps = sound.put_in(bulletin.steps())
   item = List.filled(10, Step {}) + steps + List.filled(3, Step {})
+  expect agrees_with_plain_meter(item)
   if over_gate(item, 4, 10.0).size >= 600 {
     expect reads_by_level_alone(item)
   } else {
@@ -492,4 +495,37 @@ test "nor does it get far-off talk measured that's a pause without it" (
   // Each edge of a pause counts as up to 0.3 s of silence.
   power = (power_in(item) - power_in(far_off)) / F64(item.size - far_off.size + 12)
   expect loudness_of(item + List.filled(3, Step {})) >= 10.0 * power.log10()
+}
+
+test "a jingle or a bang doesn't hide the softer of two uneven voices" {
+  (talker, drop) = (each(Talker.all), each(8.0, 11.0))
+  presenter = part(talk_of(talker, 1, 10.0), -20.0, 100)
+  talk = presenter + part(talk_of(talker, 2), -20.0 - drop, 500)
+  expect loudness_of(talk).is_near(decibels(talk), 1.0)
+
+  for (level, steps) in [(-10.05, 50), (-16.05, 50), (-3.05, 5)] {
+    for at in [0, 50, 100, 300, 600] {
+      item = talk[..at] + part(jingle(), level, steps) + talk[at..] + List.filled(3, Step {})
+      expect agrees_with_plain_meter(item)
+
+      // Breaths are left out, and so is talk that happens to look steady.
+      expect 0.0 <= loudness_of(item) - decibels(item) <= 1.5
+    }
+  }
+}
+
+test "nor do several of them" {
+  (sting, bang) = (part(jingle(), -17.05, 20), part(jingle(), -8.05, 5))
+  (presenter, clip) = (part(even_speech, -20.05, 50), part(even_speech, -32.05, 200))
+  item = sting + presenter + bang + presenter + bang + clip + bang + clip + sting
+  expect reads_as_a_whole(item)
+}
+
+test "talk with no jingle or bang has nothing taken for one" {
+  (talker, seed) = (each(Talker.all), u64(each(1..=5)))
+  (first, second) = (talk_of(talker, seed), talk_of(talker, seed + 5))
+  rest = part(room_tone(), -50.0, 100) + part(second, -31.0, 400)
+  for steps in [50, 100, 300] {
+    expect not plain_meter.has_loud_sounds(part(first, -20.0, steps) + rest)
+  }
 }

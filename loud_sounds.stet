@@ -1,0 +1,73 @@
+// Judges a talk without its jingles and bangs.
+//
+// One that passes the gate along with a voice lifts that gate, and adds its length to the voice's.
+// Either can get a softer voice set aside, though the talk is measured whole on its own.
+
+part of gating
+
+// An item has a bang if it gets more than 6 dB over its loudest voice, which stressed words seldom
+// do. The windows at a bang's edges are softer, so it's all that's more than 1 dB over that voice.
+const bang_bands = 60
+const voice_margin_bands = 10
+
+// Returns the average power of the quietest speech that's to be measured under the gate, if any.
+fn Gated.quietest_measured(self) -> F64? {
+  claim if total_of(self, 0, @over_gate.size).windows >= 600.0 { result is none }
+
+  if @total(0, @over_gate.size).windows >= ample_windows { return none }
+
+  found = @quiet_speech(Layer { top: 0, bottom: @over_gate.size })
+  top = @top_of_talk() else return found
+
+  // Steady sound that's no louder than the voices may be a jingle, or part of the talk.
+  without_jingles = Gated { ..self, skips_steady: true }
+  quieter(found, quieter(@quietest_in(self, top), @quietest_in(without_jingles, top)))
+}
+
+// Returns the band where the item's bangs end, or none if it has no voice.
+fn Gated.top_of_talk(self) -> Size? {
+  claim if result is some(top) { top <= band_count }
+
+  voice = try @speech.find_where(band => band.has_voice)
+  has_bang = voice > bang_bands and @total(0, voice - bang_bands).windows > 0.0
+  if has_bang { voice - voice_margin_bands } else { 0 }
+}
+
+// Takes `talk`, from the band `top` down, as an item of its own, and returns the power that its
+// lowest gate hangs from. Returns none unless that leaves out some sound, and the sound is brief.
+fn Gated.quietest_in(self, talk: Gated, top: Size) -> F64? {
+  require top <= band_count
+
+  (all, kept) = (@total(0, band_count), talk.total(top, band_count))
+  loud_steps = all.steps() - kept.steps()
+  if all.windows == kept.windows or loud_steps >= max_loud_steps { return none }
+
+  passed = talk.programme(top)
+  alone = Gated { ..talk, over_gate: talk.over_gate.first_items(passed.bands) }
+  power = try quieter(
+    passed.total.power / max(passed.total.windows, min_windows),
+    alone.quiet_speech(Layer { top, bottom: passed.bands }),
+  )
+
+  whole = @measured(loudness_gate, power)
+  if whole.windows >= min_whole_to_loud * loud_steps { power } else { none }
+}
+
+// What would pass the loudness gate if there were only these windows, from the band `top` down.
+fn Gated.programme(self, top: Size) -> Programme {
+  require top <= band_count
+
+  claim top <= result.bands <= band_count
+
+  var total = Tally {}
+  for band in top..band_count {
+    if total.keeps_out(band, loudness_gate) { return Programme { bands: band, total } }
+    total = total.plus(@at(band))
+  }
+
+  Programme { bands: band_count, total }
+}
+
+fn quieter(a: F64?, b: F64?) -> F64? {
+  if a is some(first) and b is some(second) { min(first, second) } else { a else b }
+}
