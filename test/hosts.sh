@@ -39,13 +39,17 @@ dist/playout 44100 5.1 -23 -1 < /dev/null >> dist/playout.txt
 } >> dist/playout.txt
 diff hosts/c/playout.expected dist/playout.txt
 
-# Takes the gain's line that's expected, a tone's level, and any arguments for a notch.
+# Takes the gain's line that's expected, a tone's level, and any arguments for a notch. All 11 points
+# of the tone's ride have to have the same gain.
 expect_gain() {
   line=$1 level=$2
   shift 2
   dist/synthesize tone "$level" | dist/playout "$@" 8000 mono -23 -1 > dist/tone.txt
   tail -n 1 dist/tone.txt > dist/gain.txt
-  echo "gain          $line" | diff - dist/gain.txt
+  printf 'gain         %6s %s\n' "${line%% *}" "${line#* }" | diff - dist/gain.txt
+
+  dist/synthesize tone "$level" | dist/playout "$@" 8000 mono -23 -1 20 > dist/tone.txt
+  test "$(grep -c " s  *${line%% *} dB," dist/tone.txt)" = 11
 }
 
 expect_gain "+7.50 dB, on target, off by +0.20 dB" -30.3 --notch 0.5
@@ -53,6 +57,14 @@ expect_gain "+7.00 dB, on target, off by -0.30 dB" -30.3 --notch 1
 expect_gain "+0.00 dB, on target, off by +0.10 dB" -22.9 --notch 0.5
 expect_gain "+0.00 dB, on target, off by +0.00 dB" -23.003 --notch 0.5
 expect_gain "+7.30 dB, on target" -30.3
+expect_gain "+7.3125 dB, on target, off by +0.01 dB" -30.3 --notch 0.1875
+expect_gain "+7.125 dB, on target, off by -0.18 dB" -30.301 --notch 0.375
+expect_gain "+7.250 dB, on target, off by -0.05 dB" -30.3 --notch 0.125
+expect_gain "+7.50 dB, on target, off by +0.20 dB" -30.3 --notch 0.500
+expect_gain "+0.00 dB, on target" -22.999
+
+dist/synthesize archive | dist/playout --notch 0.125 48000 mono -23 -1 | grep -q '^gain  *+2.875 dB'
+dist/synthesize tone -0.001 | dist/playout 8000 mono -23 -1 | grep -qx 'sample peak    0.00 dB'
 
 # Takes the message that's expected, the input's bytes, and playout's arguments.
 expect_refusal() {
