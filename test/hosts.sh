@@ -66,6 +66,37 @@ expect_gain "+0.00 dB, on target" -22.999
 dist/synthesize archive | dist/playout --notch 0.125 48000 mono -23 -1 | grep -q '^gain  *+2.875 dB'
 dist/synthesize tone -0.001 | dist/playout 8000 mono -23 -1 | grep -qx 'sample peak    0.00 dB'
 
+# Takes a notch. Every gain in the log on standard input has to be a whole number of them, to a
+# millionth of a dB.
+expect_whole_notches() {
+  awk -v notch="$1" '
+    $1 == "gain" || $2 == "s" {
+      gain = $1 == "gain" ? $2 : $3
+      off = gain - notch * sprintf("%.0f", gain / notch)
+      if (-1e-6 <= off && off <= 1e-6) whole++
+      else print "not in notches of " notch ": " $0
+    }
+    END { exit whole != 22 }'
+}
+
+# These notches have from one to nine places. The show has a single gain and 21 points.
+dist/synthesize show > dist/show.f32
+notches=$(awk 'BEGIN {
+  srand(1)
+  for (i = 0; i < 54; i++) printf("%." (i % 9 + 1) "f\n", 0.1 + 2.9 * rand())
+}')
+for notch in $notches 0.1 3 125e-3 0.1000001 0.10000001 0.1000000001 2.9999999; do
+  dist/playout --notch "$notch" 48000 mono -23 -1 20 < dist/show.f32 | expect_whole_notches "$notch"
+done
+
+# No figure prints as a negative zero. These take each level, gain and distance through zero.
+for level in $(seq -0.03 0.003 0.03) $(seq -23.006 0.001 -22.994); do
+  for option in "" "--notch 0.125"; do
+    dist/synthesize tone "$level" | dist/playout $option 8000 mono -23 -1 20 > dist/tone.txt
+    if grep -e '-0\.0* ' dist/tone.txt; then exit 1; fi
+  done
+done
+
 # Takes the message that's expected, the input's bytes, and playout's arguments.
 expect_refusal() {
   message=$1 input=$2 status=0
