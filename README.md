@@ -37,6 +37,9 @@ Put `--notch 0.5` first, with or without a reach, and the gains come in notches 
 
     gain          +7.50 dB, on target, off by +0.20 dB
 
+Those gains are printed to as many places as the notch's value needs, from two to six, so a notch of
+0.125 gives `+7.250`. A figure that rounds to zero never has a minus sign.
+
 ## Call it from C
 
 ```c

@@ -64,42 +64,61 @@ static const char *add_input(loudness_Meter *meter) {
   return ferror(stdin) ? strerror(errno) : NULL;
 }
 
+// Returns what a figure reads as once it's printed to some places.
+static double as_printed(double figure, int places) {
+  char text[32];
+  snprintf(text, sizeof text, "%.*f", places, figure);
+  return strtod(text, NULL);
+}
+
+// Keeps a figure that rounds to zero from printing with a minus sign.
+static double shown(double figure, int places) {
+  return as_printed(figure, places) == 0 ? 0 : figure;
+}
+
+// A gain has as many places as its notch needs, from two to six.
+static int places_for(double notch) {
+  int places = 2;
+  while (places < 6 && as_printed(notch, places) != notch) places++;
+  return places;
+}
+
 static void print_level(const char *name, loudness_F64OrNone level) {
-  if (level.is_some) printf("%-12s %6.2f dB\n", name, level.value);
+  if (level.is_some) printf("%-12s %6.2f dB\n", name, shown(level.value, 2));
   else printf("%-12s %6s\n", name, "none");
 }
 
-// Keeps a distance that's too small to show from printing as -0.00.
-static double shown(double distance) { return fabs(distance) < 0.005 ? 0 : distance; }
-
-static void print_suggestion(loudness_NotchedSuggestion suggestion) {
-  printf("%-12s %+6.2f dB, ", "gain", suggestion.gain);
+static void print_suggestion(loudness_NotchedSuggestion suggestion, int places) {
+  printf("%-12s %+6.*f dB, ", "gain", places, shown(suggestion.gain, places));
   switch (suggestion.outcome.kind) {
     case loudness_Outcome_on_target:
       if (suggestion.over_target.is_some) {
-        printf("on target, off by %+.2f dB\n", shown(suggestion.over_target.value));
+        printf("on target, off by %+.2f dB\n", shown(suggestion.over_target.value, 2));
       } else {
         puts("on target");
       }
       break;
     case loudness_Outcome_short_of_target:
-      printf("and the ceiling leaves it %.2f dB short\n", suggestion.outcome.short_of_target);
+      printf("and the ceiling leaves it %.2f dB short\n",
+             shown(suggestion.outcome.short_of_target, 2));
       break;
     case loudness_Outcome_unmeasured:
       puts("too short or too quiet to measure");
       break;
     case loudness_Outcome_too_quiet:
-      printf("too quiet, and left %.2f dB under the target\n", suggestion.outcome.too_quiet);
+      printf("too quiet, and left %.2f dB under the target\n",
+             shown(suggestion.outcome.too_quiet, 2));
       break;
   }
 }
 
-static void print_ride(loudness_Ride ride, int64_t rate) {
+static void print_ride(loudness_Ride ride, int64_t rate, int places) {
   for (size_t i = 0; i < ride.points.size; i++) {
     loudness_Point point = ride.points.data[i];
-    printf("%9.3f s  %+6.2f dB, ", (double)i * ride.frames_apart / rate, point.gain);
+    printf("%9.3f s  %+6.*f dB, ", (double)i * ride.frames_apart / rate, places,
+           shown(point.gain, places));
     if (point.over_target.is_some) {
-      printf("%+.2f dB from the target\n", shown(point.over_target.value));
+      printf("%+.2f dB from the target\n", shown(point.over_target.value, 2));
     } else {
       puts("pause");
     }
@@ -193,9 +212,11 @@ int main(int argc, char **argv) {
   print_level("range", reading.range);
   print_level("peak", reading.peak);
   print_level("sample peak", reading.sample_peak);
-  print_suggestion(suggestion);
+
+  int places = notch ? places_for(parse_level(notch)) : 2;
+  print_suggestion(suggestion, places);
   if (has_reach) {
-    print_ride(ride, rate);
+    print_ride(ride, rate, places);
     loudness_drop_Ride(&ride);
   }
   if (fflush(stdout) != 0 || ferror(stdout)) return complain("the report couldn't be written");
