@@ -1,13 +1,15 @@
 # Notes
 
 ## Rules that must always hold
-1. However long a pause in an interview goes on, it never gets the voices turned up, if it's under
-   the gate and isn't taken for speech. The limits are:
+1. A pause that's under the gate and isn't taken for speech never gets the voices turned up, however
+   long it goes on. Other pauses can. The limits are:
    - Background that's close under the voices counts as programme. That's within 10 dB, or 20 dB of
      only 2 s of voice. Traffic gets in from about 13 dB down, and far-off talk from about 15 dB.
    - After a short voice, far-off talk is measured as quiet speech (rule 7), and so is background
-     that passes for speech (rule 8). Short is under 40 s without its breaths, which can be about
-     55 s with them, or 80 s under a louder part.
+     that passes for speech (rule 8), such as crackle or a throbbing hum. Ten minutes of either can
+     cost 13 dB, and more costs more. Short is under 40 s without its breaths, which can be a minute
+     with them, or about 80 s under a louder part.
+   - A ride lifts whatever passes for speech by up to its reach, however long the voices are.
    - A pause's edges count as up to 0.3 s of silence in the programme.
 2. The suggested gain never pushes a measured peak over my ceiling. Nor does a ride, at a point or
    between two.
@@ -22,18 +24,20 @@
    No rate or layout that a file can name takes the daemon off the air, though running out of memory
    may.
 7. Loud parts of 30 s or less, such as a jingle or a bang, are measured along with ten times as long
-   of speech, for loudness and range, down to the floor. There's a margin, up to 40 s and down to
-   eight times, and past that the quiet stretch is a pause. Whatever passes the gate and isn't a loud
-   part counts toward the eight times, even steady music. The limits are:
+   of what's heard as speech, for loudness and range, down to the floor. There's a margin, up to 40 s
+   and down to eight times, and past that the quiet stretch is a pause. Whatever passes the gate and
+   isn't a loud part counts toward the eight times, even steady music. The limits are:
    - Rule 9 comes first, whatever fills its minute.
    - A guest who's more than 10 dB under 40 s of the host is a pause, with or without a jingle.
    - Speech is told by its jumps in level, so some is missed. Quick talk over noise can need 12 times
      the loud parts' length, talk in an echoing hall 15 times, and talk of a few seconds more. Speech
      that's barely over its background is left out.
-8. Steady background under the gate is a pause, and so are the pauses in quiet speech, unless they
-   pass for speech. The limits are:
-   - Far-off talk, a beat and quick knocks that ring on count as speech.
-   - So can up to a third of a drone, or of other noise in a very narrow band, and a trace of rumble.
+   - Very even, quick syllables can be missed altogether, however long they last. The loud part is then
+     measured alone, which can cost 17 dB or more, and a ride takes them for a pause.
+8. Background under the gate is a pause, and so are the pauses in quiet speech, unless their level
+   jumps as speech does. That's the only clue. The limits are:
+   - Far-off talk, crackle, a beat and quick knocks that ring on count as speech.
+   - So can all of a throbbing hum, and any share of a drone, a rumble or other very narrow sound.
    - The first 0.4 s of a steady sound that breaks into speech counts as speech, or as a loud part.
 9. An item that has a minute or more over the gate is measured by that alone.
 10. An item whose loudness is under -50 dB is never turned up, and isn't ridden.

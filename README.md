@@ -173,6 +173,33 @@ void log_gains(const loudness_Reading *reading, const loudness_Meter *meter) {
 - A pause would get more than the programme on either side of it wants. So between voices that want
   +7.3 and get +7.5, a pause gets +7.
 
+## Which items to listen to
+
+What's speech is a guess, from how the level jumps. These are three known ways for it to go far wrong.
+The outcome can still be "on target", so it won't warn you. The costs are examples for a target of
+-23 dB and a reach of 20 dB, and aren't the worst that can happen.
+
+**Crackle can pass for speech,** as on a worn record with about 20 to 200 random clicks a second.
+- The single gain turns a short voice up. 30 s of talk at -20 and ten minutes of crackle get +9.75 dB,
+  where the voice needs -2.99. A longer pause costs more.
+- A ride lifts the crackle by up to the whole reach, however long the voices are, and doesn't call it
+  a pause. Between two talks that get -3 dB, ten minutes of it get +17, and 10 s are lifted by nearly 15.
+- Listen to worn records, crackling lines and the like if they have pauses: to any that you ride, and
+  otherwise to those with under a minute of voice, or with a jingle or a bang.
+
+**All of a throbbing hum can pass for speech,** such as 100 Hz and 97 Hz together.
+- In the crackle's place, the single gain is +10.06 dB, where the voice needs -2.99.
+- A ride lifts it as it does crackle, from -3 dB to +17.
+- Listen to items whose pauses have a hum or a drone that throbs, as from a transformer and a fan: to
+  any that you ride, and otherwise to those with under a minute of voice, or with a jingle or a bang.
+
+**Very even, quick syllables can be missed altogether,** such as five, or seven to ten, a second.
+- The single gain is then the jingle's. Half an hour of them at -29, after a 10 s jingle at -10, gets
+  -12.94 dB, where the item needs +4.44. A louder jingle costs more.
+- A ride takes them for a pause and doesn't lift them, so they air at -42 either way.
+- Listen to items with quick talk in a strict rhythm, such as chanting or a synthetic voice, if it's
+  more than 10 dB under a jingle, a bang, a song or another voice.
+
 ## How it measures
 
 **Hearing.** Each channel goes through a second-order high-pass at 38 Hz (Q 0.5) and a 4 dB treble
@@ -209,7 +236,8 @@ after it. Steady sound under the first gate stays a pause, even if it's as loud 
 **Speech** is sound whose level keeps jumping, by over 3 dB from one step of 100 ms to the next. In the
 last ten steps, the power has to jump three times, and the *held* power four times, once of them in
 the window. That's the power over 180 Hz (a second-order high-pass, Q 0.71) in the second quietest of
-a step's five slices, and at least -100 dB. Clicks are too brief to move it, and rumble too deep.
+a step's five slices, and at least -100 dB. That's the only clue, so it's a guess, and "Which items
+to listen to" above says where it goes most wrong.
 
 So **to be measured alone**, a part has to be more than 10 dB over the rest (20 dB, if it lasts only
 2 s). If the rest is speech, the part also has to last 40 s, or over an eighth as long as the rest.
@@ -220,16 +248,17 @@ The limits are:
   voices whose levels overlap count as one toward those 40 s.
 - An item with a minute over the gate is measured by that alone, whatever fills the minute. Each bang
   fills up to 0.4 s more than its length, so 150 claps can do it.
-- Far-off talk, a beat, or quick knocks that ring on count as speech. Enough of it after under 40 s
-  of voice gets that voice turned up. Breaths don't count toward the 40 s, so that voice can run to
-  about 55 s, or 80 s if it's under a louder part and a gate cuts it in two.
-- Noise in a very narrow band wavers as speech does. Up to a third of a drone, or of a rumble with no
-  hiss at all, can pass for speech. Under a thousandth of the tests' rumble does.
+- Far-off talk, crackle, a beat, or quick knocks that ring on count as speech. Enough of it beside
+  under 40 s of voice gets that voice turned up, with or without a jingle. Breaths don't count toward
+  the 40 s, so that voice can run to a minute, or about 80 s if it's under a louder part.
+- A hum, a drone, a rumble or other sound in a very narrow band can waver as speech does. Any share of
+  it can then pass for speech, even all.
 - Smooth music, a second jingle that's under the gate, and speech that's barely over its background
   look steady, and are left out.
 - So do parts of uneven talk, most of all when it's quick. It can need 12 times a 10 s jingle's length
   over noise that's 10 dB down, and up to 15 times in an echoing hall. Talk of only a few seconds can
-  need more. Missed talk makes the jingle count for more, by up to about 3 dB.
+  need more, and very even, quick syllables can be missed however long they last. Missed talk makes
+  the jingle count for more, or leaves it to be measured alone.
 - Up to 0.7 s at the start of each phrase isn't yet known to be speech. And the first 0.4 s of a
   steady sound that breaks into speech counts as speech, or as a loud part if it's that loud.
 
@@ -269,7 +298,7 @@ An item that's unmeasured or under -50 dB isn't ridden. Every point is a pause, 
 The limits of a ride are:
 - Music's soft passages and fades are lifted, as long as they pass the gate.
 - So is background that passes the gate, or passes for speech.
-- Smooth music under the gate is a pause, and isn't lifted.
+- Smooth music under the gate is a pause, and isn't lifted. Nor is talk there that isn't heard as speech.
 - A voice takes a few seconds to come up after a song. It also goes down for a few seconds before
   one, or before a pause that leads to one.
 
@@ -328,8 +357,8 @@ These allow up to 1e-8 dB for rounding. What's only tested of a ride is only tes
 
 A pause here is any audio whose windows are all under that gate, and whose level doesn't jump as
 speech does. A pause's edges, its effect on the range, and which sounds make those jumps are only
-tested. Some background does make them, such as far-off talk or a throbbing hum, and the proof says
-nothing about a pause that's filled with that.
+tested. Some background does make them, such as far-off talk, crackle or a throbbing hum, and the proof
+says nothing about a pause that's filled with that.
 
 **Quiet speech** (windows.stet, quiet_speech.stet, pauses.stet)
 - Each step's 400 ms and 3 s windows are counted once, with their average power, and as speech

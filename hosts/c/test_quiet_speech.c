@@ -40,7 +40,25 @@ static double beeps(double time) {
   return lround(time * RATE) / (RATE / 5) % 2 == 0 ? tone(time) : 0;
 }
 
-// `level` is the loudness that the part reads alone.
+// Fifty clicks a second, at random.
+static double worn_record(double time) {
+  (void)time;
+  return drand48() < 50.0 / RATE ? 0.08 * pow(10, -drand48()) : 0;
+}
+
+static double faint_hum(double time) { return 0.005 * hum(time); }
+
+static double throbbing_hum(double time) { return faint_hum(time) + 0.003 * sine(97, time); }
+
+static int syllables_a_second;
+
+static double even_syllables(double time) {
+  double syllables = fabs(sine(syllables_a_second / 2.0, time)) * (0.7 + 0.3 * sine(0.3, time));
+  return 0.09 * syllables * (2 * fmod(140 * time, 1) - 1);
+}
+
+// `level` is the loudness that the part reads alone, or AS_IT_IS to leave its samples unscaled.
+#define AS_IT_IS NAN
 typedef struct {
   double (*sample_at)(double time);
   int seconds;
@@ -49,6 +67,10 @@ typedef struct {
 
 typedef struct {
   double loudness, range, gain, shortfall;
+
+  // The ride's highest gain, and how many of its points are pauses.
+  double top_gain;
+  int pauses;
 } Answer;
 
 static void require(bool is_true, const char *what) {
@@ -59,7 +81,8 @@ static void require(bool is_true, const char *what) {
 
 static loudness_Meter new_meter(void) {
   loudness_Speaker mono = loudness_Speaker_mono;
-  loudness_MeterOrBadFormat made = loudness_Meter_new(RATE, (loudness_Bytes){&mono, 1});
+  loudness_MeterOrBadFormat made =
+      loudness_Meter_new_for_ride(RATE, (loudness_Bytes){&mono, 1}, 60 * MINUTE);
   require(made.kind == loudness_MeterOrBadFormat_ok, "the format was refused");
   return made.ok;
 }
@@ -81,6 +104,8 @@ static loudness_Reading finish(loudness_Meter *meter) {
 }
 
 static double height_of(Part part) {
+  if (isnan(part.level)) return 1;
+
   loudness_Meter meter = new_meter();
   play(&meter, part.sample_at, 30, 1);
   return pow(10, (part.level - finish(&meter).loudness.value) / 20);
@@ -93,15 +118,25 @@ static Answer measure(const Part *parts) {
     play(&meter, part->sample_at, part->seconds, height_of(*part));
   }
 
-  loudness_Reading reading = finish(&meter);
   loudness_Goal goal = {.target = -23, .ceiling = -1};
+  loudness_RideOrBadRide ride = loudness_Meter_ride(&meter, &goal, 20);
+  require(ride.kind == loudness_RideOrBadRide_ok, "no ride was given");
+
+  loudness_Reading reading = finish(&meter);
   loudness_SuggestionOrBadRequest suggested = loudness_suggest_gain(&reading, &goal);
   require(suggested.kind == loudness_SuggestionOrBadRequest_ok, "no gain was suggested");
 
   loudness_Outcome outcome = suggested.ok.outcome;
   require(outcome.kind != loudness_Outcome_too_quiet, "an item was too quiet");
   double shortfall = outcome.kind == loudness_Outcome_short_of_target ? outcome.short_of_target : 0;
-  return (Answer){reading.loudness.value, reading.range.value, suggested.ok.gain, shortfall};
+  Answer answer = {reading.loudness.value, reading.range.value, suggested.ok.gain, shortfall,
+                   .top_gain = -INFINITY, .pauses = 0};
+  for (size_t i = 0; i < ride.ok.points.size; i++) {
+    answer.top_gain = fmax(answer.top_gain, ride.ok.points.data[i].gain);
+    answer.pauses += !ride.ok.points.data[i].over_target.is_some;
+  }
+  loudness_drop_Ride(&ride.ok);
+  return answer;
 }
 
 #define MEASURE(...) measure((Part[]){__VA_ARGS__, {NULL, 0, 0}})
@@ -192,6 +227,41 @@ static void test_pauses_after_a_jingle(void) {
   expect_on_target("a jingle and noise", answer, -14.03, -8.97);
 }
 
+static void expect_ride(const char *item, Answer answer, int pauses, double top_gain) {
+  expect_near(item, "number of pauses", answer.pauses, pauses, 0);
+  expect_near(item, "ride's highest gain", answer.top_gain, top_gain, 0.3);
+}
+
+// These two keep README.md's "Which items to listen to" true. The answers are wrong for a listener,
+// but they're what the one rule for speech gives.
+static void test_background_that_passes_for_speech(void) {
+  Part brief = {beeps, 30, -20}, talk = {beeps, 2 * MINUTE, -20};
+  Part record = {worn_record, 10 * MINUTE, AS_IT_IS}, throb = {throbbing_hum, 10 * MINUTE, AS_IT_IS};
+  expect_on_target("a worn record", MEASURE(brief, record), -32.75, 9.75);
+  expect_on_target("a throbbing hum", MEASURE(brief, throb), -33.06, 10.06);
+  expect_on_target("a steady hum", MEASURE(brief, {faint_hum, 10 * MINUTE, AS_IT_IS}), -20, -3);
+
+  Answer answer = MEASURE(talk, record, talk);
+  expect_on_target("a worn record between talks", answer, -20, -3);
+  expect_ride("a worn record between talks", answer, 0, 17);
+
+  answer = MEASURE(talk, throb, talk);
+  expect_on_target("a throbbing hum between talks", answer, -20, -3);
+  expect_ride("a throbbing hum between talks", answer, 0, 17);
+}
+
+static void test_speech_that_is_missed(void) {
+  for (syllables_a_second = 4; syllables_a_second <= 10; syllables_a_second++) {
+    Answer answer = MEASURE({tone, 10, -10}, {even_syllables, 30 * MINUTE, AS_IT_IS});
+    if (syllables_a_second == 4 || syllables_a_second == 6) {
+      expect_on_target("even syllables that are heard", answer, -27.44, 4.44);
+    } else {
+      expect_on_target("even syllables that are missed", answer, -10.06, -12.94);
+      require(answer.pauses >= 30 * MINUTE - 1, "missed syllables weren't ridden as a pause");
+    }
+  }
+}
+
 int main(void) {
   test_jingles();
   test_a_bang();
@@ -199,5 +269,7 @@ int main(void) {
   test_music_counts_toward_the_eight_times();
   test_a_second_voice();
   test_pauses_after_a_jingle();
+  test_background_that_passes_for_speech();
+  test_speech_that_is_missed();
   return failures > 0;
 }
