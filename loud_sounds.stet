@@ -12,7 +12,12 @@ const voice_margin_bands = 10
 
 // Returns the average power of the quietest speech that's to be measured under the gate, if any.
 fn Gated.quietest_measured(self) -> F64? {
+  spec with_sounds = @quiet_speech(Layer { top: 0, bottom: @over_gate.size })
+
   claim if total_of(self, 0, @over_gate.size).windows >= 600.0 { result is none }
+
+  // Judging the talk alone never loses speech that's found with the sounds in it.
+  claim if with_sounds is some(power) { result is some(quietest) and not (quietest > power) }
 
   if @total(0, @over_gate.size).windows >= ample_windows { return none }
 
@@ -37,6 +42,16 @@ fn Gated.top_of_talk(self) -> Size? {
 // lowest gate hangs from. Returns none unless that leaves out some sound, and the sound is brief.
 fn Gated.quietest_in(self, talk: Gated, top: Size) -> F64? {
   require top <= band_count
+
+  spec whole_item = total_of(self, 0, band_count)
+  spec just_talk = total_of(talk, top, band_count)
+  spec left_out = whole_item.steps() - just_talk.steps()
+
+  claim if result is some(lowest) {
+    whole_item.windows != just_talk.windows
+      and not (left_out >= 400.0)
+      and @measured(0.1, lowest).windows >= 9.0 * left_out
+  }
 
   (all, kept) = (@total(0, band_count), talk.total(top, band_count))
   loud_steps = all.steps() - kept.steps()
