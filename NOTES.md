@@ -1,5 +1,12 @@
 # Notes
 
+## Open questions
+**A pause that passes for speech can't be told from a second voice.** You asked that a jingle never
+hides a voice (rule 15), and that no more pauses get the voices turned up. Where far-off talk or crackle
+is measured without the jingle (rule 1's limit), I let rule 15 win. So 10 s of talk at -20 and 60 s of
+crackle get +5.20 alone, and after a 5 s jingle at -10 they get -2.17, where the jingle and the voice
+need -8.97. Half an hour of far-off talk can cost 15 dB in that way. Is that what you want?
+
 ## Rules that must always hold
 1. A pause that's under the gate and isn't taken for speech never gets the voices turned up, however
    long it goes on. Other pauses can. The limits are:
@@ -48,6 +55,12 @@
 14. With a notch, every gain is a whole number of notches from 0 dB, to a millionth of a dB. It's the
     nearest to the gain without a notch, or the lower of two as near. Where that would break rule 2,
     11 or 12, it's the highest under it that doesn't.
+15. A steady jingle or a bang of 30 s or less never gets one of a talk's voices set aside, for loudness
+    or range, if the talk is ten times as long and is measured whole without it. The limits are:
+    - Rule 9 comes first, and so do the limits on what's heard as speech.
+    - A sound that's both brief and about as loud as a voice is taken for part of it, and a talk that's
+      only just measured whole can go either way. README.md has the figures.
+16. With a notch, every gain that `playout` prints is a whole number of notches, to a millionth of a dB.
 
 ## Other rules
 - An item's last part of 100 ms, if it's incomplete, counts for the peaks but not for the loudness or

@@ -85,7 +85,7 @@ bool find_gain(const float *samples, size_t count, double *gain_db) {
   middle of a frame. A block with a NaN, or a sample beyond ±1000, is refused whole.
 - A reading is of the audio so far, as if it ended there, so take the gain from a whole item's. It's
   plain data, which you can store and use again with another target.
-- Only beginning an item and asking for a ride allocate. A meter takes about 165 KB, plus 100 ms of
+- Only beginning an item and asking for a ride allocate. A meter takes about 220 KB, plus 100 ms of
   samples. Those calls abort the process if memory runs out, unless you make them inside
   `loudness_TRY`. An hour of 48 kHz stereo takes about 3 s on one core of a recent server.
 
@@ -262,6 +262,24 @@ The limits are:
 - Up to 0.7 s at the start of each phrase isn't yet known to be speech. And the first 0.4 s of a
   steady sound that breaks into speech counts as speech, or as a loud part if it's that loud.
 
+**A talk is also judged without its jingles and bangs,** so that they don't hide a softer voice. If
+less than a minute passes the gate, the gate and the rule for quiet speech are run again without the
+bangs, and again without the steady sound too. The speech that either run measures is measured, if
+what it left out comes to under 40 s, and the rest is at least eight times as long.
+- A *voice* is a window of speech, if the power jumps three times in the second before it, and a step
+  in the 1.6 s before that is as loud as it is.
+- If the item gets more than 6 dB over its loudest voice, its *bangs* are all that's more than 1 dB
+  over that voice. A shout of a second or two can be one, and so can a loud jingle.
+- Sound is *steady* after 1.5 s with no jump. It's left out with all in its band that isn't speech.
+
+An item with neither isn't judged again. The limits are:
+- A sound that's both under about 2 s long and within about 9 dB of the loudest voice, over 400 ms,
+  can be taken for part of that voice. So can bangs that are under 3 s apart.
+- A sound's edges aren't cut out exactly, and it moves the later syllables against the meter's steps.
+  So a talk that's within about a dB or a second or two of a limit can go either way. Talk that keeps
+  exact time with the steps can from further off.
+- Far-off talk or crackle that's measured without the jingle is measured with it too.
+
 **Range** is the distance from the 10th to the 95th percentile of 3 s windows, to the nearest band.
 Its gate works the same way, but 20 dB down, so background above that widens the range. Quiet speech
 that counts for the loudness counts here too, with its own gate 20 dB down.
@@ -366,14 +384,16 @@ says nothing about a pause that's filled with that.
   it is. How samples become the steps' powers and held powers is only tested.
 - With a minute over the gate, no quiet speech is found, and the loudness is the average of just what
   passed the gate.
-- With less, quiet speech is found only if the loud parts come to under 40 s, and the rest is at least
-  eight times as long. The rest is the speech under the gate and whatever else passed the gate, even
-  steady music.
+- With less, the rule for quiet speech finds some only if the loud parts come to under 40 s, and the
+  rest is at least eight times as long. The rest is the speech under the gate and whatever else passed
+  the gate, even steady music.
 - If the loudest speech under the gate is enough for that, quiet speech is always found. If that speech
-  is itself too long to be a loud part over softer voices, they're left out.
+  is itself too long to be a loud part over softer voices, that rule leaves them out.
+- Judging a talk without its jingles and bangs never loses quiet speech that's found with them. It
+  counts only if it leaves something out, that's under 40 s, and the rest is eight times as long.
 
 Counting those lengths, finding softer voices, and adding what's found to the loudness and the range
-are only tested.
+are only tested. So is picking out the jingles and bangs, and so that they never hide a voice.
 
 **Refusals and crashes** (loudness.stet, gain.stet, rides.stet)
 - A format is refused exactly when its rate, its number of channels or a speaker is out of range,
@@ -398,7 +418,8 @@ The filter's response, the channels' weights, the loudness's value in dB, the ra
 accuracy are tested too, and not proved. The peak finder is compared with a plain version, and so is
 the whole method from the steps' powers to the loudness and the range (plain_meter.tests). Generated
 interviews, with jingles, bangs, shouts, softer voices and pauses, are compared with the plain
-average of all but their pauses. Generated shows' rides are compared with a plain version of the five
+average of all but their pauses. Generated bulletins that are measured whole have to stay so with a
+jingle or a bang put anywhere in them. Generated shows' rides are compared with a plain version of the five
 rules (plain_ride.tests), and so are notched rides, from generated levels and peaks. Items are measured
 again after their gain or their ride is applied, with peaks on both sides of a point. test/hosts.sh
 runs the C callers, with several threads, long talks under a jingle or a bang, an hour-long pause, a
@@ -407,6 +428,6 @@ channel.
 
 All the test audio is synthesized (signals.tests and hosts/c/). It has sines, clicks and chords. The
 voices are a 140 Hz buzz in even syllables, and four talkers whose phrases and syllables vary at
-random. The pauses have white noise, hum, ventilation, rumble, traffic, a fridge, clicks or a rattle.
-No real recording has been tried, so listen to the first few items whose speech is far under a
-jingle, or that have under a minute of voice and a long pause.
+random. The pauses have white noise, hum, ventilation, rumble, traffic, a fridge, clicks, crackle or a
+rattle. No real recording has been tried. So besides those in "Which items to listen to", listen to the
+first few items whose speech is far under a jingle, or that have under a minute of voice and a long pause.
