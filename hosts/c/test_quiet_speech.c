@@ -227,6 +227,14 @@ static void test_pauses_after_a_jingle(void) {
   expect_on_target("a jingle and noise", answer, -14.03, -8.97);
 }
 
+static void test_room_tone_is_no_jingle(void) {
+  Part host = {speech, 35, -20}, room = {room_tone, 10, -28}, far_off = {speech, 10 * MINUTE, -45};
+  expect_on_target("room tone and far-off talk", MEASURE(host, room, far_off), -20.8, -2.2);
+
+  Answer answer = MEASURE({tone, 2, -16}, host, room, far_off);
+  expect_on_target("a sting, room tone and far-off talk", answer, -20.47, -2.53);
+}
+
 static void expect_ride(const char *item, Answer answer, int pauses, double top_gain) {
   expect_near(item, "number of pauses", answer.pauses, pauses, 0);
   expect_near(item, "ride's highest gain", answer.top_gain, top_gain, 0.3);
@@ -269,6 +277,7 @@ int main(void) {
   test_music_counts_toward_the_eight_times();
   test_a_second_voice();
   test_pauses_after_a_jingle();
+  test_room_tone_is_no_jingle();
   test_background_that_passes_for_speech();
   test_speech_that_is_missed();
   return failures > 0;
