@@ -497,6 +497,26 @@ test "nor does it get far-off talk measured that's a pause without it" (
   expect loudness_of(item + List.filled(3, Step {})) >= 10.0 * power.log10()
 }
 
+type BackgroundDrop = Int where 8 <= it <= 19
+
+test "background under the voice is never taken for a jingle, so far-off talk stays a pause" (
+  host_steps: PresenterSteps,
+  background_steps: BriefSteps,
+  drop: BackgroundDrop,
+  share: Percent,
+) {
+  background = if each(true, false) { hum() } else { room_tone() }
+  talk = part(even_speech, first_level, host_steps)
+    + part(background, first_level - F64(drop), background_steps)
+
+  // The far-off talk is a pause beside 40 s over the gate, or if it's under eight times as long.
+  passed = over_gate(talk, 4, 10.0).size
+  longest = if passed >= 420 { 18_000 } else { 7 * (passed - 20) }
+  item = talk + part(even_speech, first_level - 35.0, longest * share / 100)
+  expect agrees_with_plain_meter(item)
+  expect reads_by_level_alone(item)
+}
+
 test "a jingle or a bang doesn't hide the softer of two uneven voices" {
   (talker, drop) = (each(Talker.all), each(8.0, 11.0))
   presenter = part(talk_of(talker, 1, 10.0), -20.0, 100)
