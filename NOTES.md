@@ -7,6 +7,11 @@ is measured without the jingle (rule 1's limit), I let rule 15 win. So 10 s of t
 crackle get +5.20 alone, and after a 5 s jingle at -10 they get -2.17, where the jingle and the voice
 need -8.97. Half an hour of far-off talk can cost 15 dB in that way. Is that what you want?
 
+**How soft can a jingle be?** A soft one can't be told from room tone, and items with no jingle have to
+keep their answers. I took steady sound for a jingle if it's within 7 dB of the loudest voice, or louder.
+So one that's softer than the presenter can still hide a voice, and background that's as loud as that can
+get far-off talk measured. Is that the right place for the line?
+
 ## Rules that must always hold
 1. A pause that's under the gate and isn't taken for speech never gets the voices turned up, however
    long it goes on. Other pauses can. The limits are:
@@ -58,6 +63,7 @@ need -8.97. Half an hour of far-off talk can cost 15 dB in that way. Is that wha
 15. A steady jingle or a bang of 30 s or less never gets one of a talk's voices set aside, for loudness
     or range, if the talk is ten times as long and is measured whole without it. The limits are:
     - Rule 9 comes first, and so do the limits on what's heard as speech.
+    - Steady sound that's more than 7 dB under the loudest voice is background, and isn't a jingle.
     - A sound that's both brief and about as loud as a voice is taken for part of it, and a talk that's
       only just measured whole can go either way. README.md has the figures.
 16. With a notch, every gain that `playout` prints is a whole number of notches, to a millionth of a dB.

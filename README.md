@@ -270,9 +270,14 @@ what it left out comes to under 40 s, and the rest is at least eight times as lo
   in the 1.6 s before that is as loud as it is.
 - If the item gets more than 6 dB over its loudest voice, its *bangs* are all that's more than 1 dB
   over that voice. A shout of a second or two can be one, and so can a loud jingle.
-- Sound is *steady* after 1.5 s with no jump. It's left out with all in its band that isn't speech.
+- Sound is *steady* after 1.5 s with no jump. It's left out with all in its band that isn't speech,
+  unless it's more than 7 dB under the loudest voice, as room tone is.
 
 An item with neither isn't judged again. The limits are:
+- Only its level tells a jingle from background. An uneven voice's loudest moment is up to about 6 dB
+  over its level, so a jingle that's softer than the presenter can still hide a softer voice. And
+  background that comes within those 7 dB, as passing traffic can, is taken for a jingle. That can get
+  far-off talk or crackle measured, and a short voice turned up.
 - A sound that's both under about 2 s long and within about 9 dB of the loudest voice, over 400 ms,
   can be taken for part of that voice. So can bangs that are under 3 s apart.
 - A sound's edges aren't cut out exactly, and it moves the later syllables against the meter's steps.

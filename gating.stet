@@ -138,9 +138,9 @@ fn programme(bands: [Tally], gate: F64, top: Size = 0) -> Programme {
 }
 
 // The windows that may be measured: all those in the bands over the gate, and only speech in the
-// rest. Other sound under the gate is out of its reach, so it's always a pause. With
-// `skips_steady`, a band that has steady sound gives only its speech too.
-data Gated { over_gate: [Tally], speech: [Tally], skips_steady: Bool = false }
+// rest. Other sound under the gate is out of its reach, so it's always a pause. Above the band
+// `skips_steady_until`, one that has steady sound gives only its speech too.
+data Gated { over_gate: [Tally], speech: [Tally], skips_steady_until: Size = 0 }
   where over_gate.size <= band_count and speech.size == band_count
 
 fn Histogram.gated(self, gate: F64) -> Gated {
@@ -150,7 +150,8 @@ fn Histogram.gated(self, gate: F64) -> Gated {
 fn Gated.at(self, band: Size) -> Tally {
   require band < band_count
 
-  is_whole = band < @over_gate.size and not (@skips_steady and @over_gate[band].has_steady)
+  is_whole =
+    band < @over_gate.size and not (band < @skips_steady_until and @over_gate[band].has_steady)
   if is_whole { @over_gate[band] } else { @speech[band] }
 }
 

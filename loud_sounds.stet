@@ -10,6 +10,10 @@ part of gating
 const bang_bands = 60
 const voice_margin_bands = 10
 
+// Steady sound that's more than 7 dB under the loudest voice is background, such as room tone. An
+// uneven voice gets up to 6 dB over its own level, so a jingle that's as loud as that still counts.
+const jingle_bands = 70
+
 // Returns the average power of the quietest speech that's to be measured under the gate, if any.
 fn Gated.quietest_measured(self) -> F64? {
   spec with_sounds = @quiet_speech(Layer { top: 0, bottom: @over_gate.size })
@@ -22,18 +26,20 @@ fn Gated.quietest_measured(self) -> F64? {
   if @total(0, @over_gate.size).windows >= ample_windows { return none }
 
   found = @quiet_speech(Layer { top: 0, bottom: @over_gate.size })
-  top = @top_of_talk() else return found
+  voice = @speech.find_where(band => band.has_voice) else return found
+  top = @end_of_bangs(voice)
 
   // Steady sound that's no louder than the voices may be a jingle, or part of the talk.
-  without_jingles = Gated { ..self, skips_steady: true }
+  without_jingles = Gated { ..self, skips_steady_until: voice + jingle_bands + 1 }
   quieter(found, quieter(@quietest_in(self, top), @quietest_in(without_jingles, top)))
 }
 
-// Returns the band where the item's bangs end, or none if it has no voice.
-fn Gated.top_of_talk(self) -> Size? {
-  claim if result is some(top) { top <= band_count }
+// Returns the band where the item's bangs end. `voice` is the band of its loudest voice.
+fn Gated.end_of_bangs(self, voice: Size) -> Size {
+  require voice < band_count
 
-  voice = try @speech.find_where(band => band.has_voice)
+  claim result <= band_count
+
   has_bang = voice > bang_bands and @total(0, voice - bang_bands).windows > 0.0
   if has_bang { voice - voice_margin_bands } else { 0 }
 }

@@ -140,10 +140,11 @@ fn sounds_and_talks(windows: [Window]) -> List<(List<Window>, List<Window>)> {
   voice = windows.first_where(window => window.is_voice) else return []
   passed = windows[..passing(windows, 10.0)]
   heard = passed + windows[passed.size..].filter(window => window.is_speech)
-  var steady_tops = passed.filter(window => window.is_steady).map(window => window.top)
-  steady_tops.dedup()
 
-  // The half band keeps rounding out of it.
+  // The half bands keep rounding out of it.
+  jingles = passed.filter(window => window.is_steady and window.top > voice.top - 7.05)
+  var steady_tops = jingles.map(window => window.top)
+  steady_tops.dedup()
   limit = if heard[0].top > voice.top + 6.05 { voice.top + 1.05 } else { 100.0 }
   splits = [steady_tops[..0], steady_tops[..]].map(
     tops => (

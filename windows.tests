@@ -523,7 +523,7 @@ test "a jingle or a bang doesn't hide the softer of two uneven voices" {
   talk = presenter + part(talk_of(talker, 2), -20.0 - drop, 500)
   expect loudness_of(talk).is_near(decibels(talk), 1.0)
 
-  for (level, steps) in [(-10.05, 50), (-16.05, 50), (-3.05, 5)] {
+  for (level, steps) in [(-10.05, 50), (-16.05, 50), (-20.05, 50), (-3.05, 5)] {
     for at in [0, 50, 100, 300, 600] {
       item = talk[..at] + part(jingle(), level, steps) + talk[at..] + List.filled(3, Step {})
       expect agrees_with_plain_meter(item)
