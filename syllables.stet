@@ -5,9 +5,9 @@ must not panic
 // A step jumps if it has over twice or under half the power of the one before, which is 3 dB.
 const jump_ratio = 2.0
 
-// Speech jumps six to eight times a second. The held power shows that best, since clicks and rumble
+// Speech jumps six to eight times a second. The held power shows that best, since lone clicks
 // hardly move it. But it wavers in a rattle or a narrow band of noise, so the whole power has to
-// jump too.
+// jump too. Crackle and a throbbing hum can still pass, and very even syllables can fail.
 const second_steps = 10
 const min_held_jumps = 4
 const min_power_jumps = 3

@@ -48,7 +48,7 @@ type Level = Int where -70 <= it <= 0
 data Click { gap: Gap, size: ClickSize, level: Level }
 type Clicks = List<Click> where it.size <= 12
 
-test "no run of clicks is speech, over noise or in silence" (
+test "clicks at least 100 ms apart aren't speech, over noise or in silence" (
   clicks: Clicks,
   noise_level: Level?,
   seed: u64,

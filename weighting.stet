@@ -66,7 +66,7 @@ pub data Step {
   power: F64 = 0.0,
 
   // The power over voice_cutoff_hz that all but one of its slices reach. A syllable raises this,
-  // but a click is too brief to, and rumble is too deep.
+  // but a lone click is too brief to, and most rumble is too deep. Dense crackle does raise it.
   held: F64 = 0.0,
 }
 

@@ -374,7 +374,7 @@ test "a long pause reads as a brief one does, whoever talks and whatever is in i
   expect loudness_of(answer + pause) == loudness_of(answer + pause[..10])
 }
 
-test "an hour of rumble or crackle doesn't get a short voice turned up" {
+test "an hour of rumble or sparse clicks doesn't get a short voice turned up" {
   pause = part(pause_of(each(:rumble, :crackle), 1, 200.0), -50.0, 36_000)
   answer = part(talk_of(:ordinary, 1), -18.0, 100)
   expect loudness_of(answer + pause) == loudness_of(answer + pause[..10])
