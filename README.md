@@ -88,6 +88,8 @@ bool find_gain(const float *samples, size_t count, double *gain_db) {
 - Only beginning an item and asking for a ride allocate. A meter takes about 220 KB, plus 100 ms of
   samples. Those calls abort the process if memory runs out, unless you make them inside
   `loudness_TRY`. An hour of 48 kHz stereo takes about 3 s on one core of a recent server.
+- What's made inside `loudness_TRY` with a heap has to be dropped with that heap, as in
+  `loudness_TRY(&heap, loudness_drop_Meter(&meter))`. A plain drop aborts the process.
 
 ## Ride a show
 
@@ -167,38 +169,118 @@ void log_gains(const loudness_Reading *reading, const loudness_Meter *meter) {
 **A gain goes under its nearest notch** in three cases, and only as far as it has to:
 - The nearest would leave a peak less than 0.01 dB under the ceiling. An item that was on target is
   then `short_of_target`.
-- A ride would move more than 3 dB in a second. It moves by as many notches as fit in that, so in
-  notches of 2 it moves 2 dB a second, and in notches of 1.6 only 1.6. A voice then takes longer to
-  come up after a song, and can be several notches under its nearest on the way.
+- A ride would move more than 3 dB in a second. It moves by as many notches as fit in that.
 - A pause would get more than the programme on either side of it wants. So between voices that want
   +7.3 and get +7.5, a pause gets +7.
 
-## Which items to listen to
+## Limits
 
-What's speech is a guess, from how the level jumps. These are three known ways for it to go far wrong.
-The outcome can still be "on target", so it won't warn you. The costs are examples for a target of
--23 dB and a reach of 20 dB, and aren't the worst that can happen.
+The meter guesses what's speech from how the level jumps, so some items fool it. The outcome can still
+be "on target", and then nothing warns you. The figures here are for a target of -23 dB and a reach of
+20 dB. They're examples, and aren't the worst that can happen.
 
-**Crackle can pass for speech,** as on a worn record with about 20 to 200 random clicks a second.
-- The single gain turns a short voice up. 30 s of talk at -20 and ten minutes of crackle get +9.75 dB,
-  where the voice needs -2.99. A longer pause costs more.
-- A ride lifts the crackle by up to the whole reach, however long the voices are, and doesn't call it
-  a pause. Between two talks that get -3 dB, ten minutes of it get +17, and 10 s are lifted by nearly 15.
-- Listen to worn records, crackling lines and the like if they have pauses: to any that you ride, and
-  otherwise to those with under a minute of voice, or with a jingle or a bang.
+No real recording has been tried, so **listen to these items** before you trust their gains:
+- Listen to worn records, crackling lines, and items whose pauses have a hum that throbs. Do that for
+  any that you ride, and otherwise for those with under a minute of voice, or with a jingle or a bang.
+- Listen to quick talk in a strict rhythm, such as chanting or a synthetic voice, if it's more than
+  10 dB under a jingle, a bang, a song or another voice.
+- Listen to the first few items whose speech is far under a jingle, or that have under a minute of voice
+  and a long pause.
 
-**All of a throbbing hum can pass for speech,** such as 100 Hz and 97 Hz together.
-- In the crackle's place, the single gain is +10.06 dB, where the voice needs -2.99.
-- A ride lifts it as it does crackle, from -3 dB to +17.
-- Listen to items whose pauses have a hum or a drone that throbs, as from a transformer and a fan: to
-  any that you ride, and otherwise to those with under a minute of voice, or with a jingle or a bang.
+### Pauses that count as programme
 
-**Very even, quick syllables can be missed altogether,** such as five, or seven to ten, a second.
-- The single gain is then the jingle's. Half an hour of them at -29, after a 10 s jingle at -10, gets
-  -12.94 dB, where the item needs +4.44. A louder jingle costs more.
-- A ride takes them for a pause and doesn't lift them, so they air at -42 either way.
-- Listen to items with quick talk in a strict rhythm, such as chanting or a synthetic voice, if it's
-  more than 10 dB under a jingle, a bang, a song or another voice.
+These get the voices turned up.
+
+- **Background that's close under the voices passes the gate.** Close is within 10 dB, or within 20 dB
+  of a voice that lasts only 2 s. Uneven background gets in from further down, since its loudest moments
+  lower the gate. Traffic does from about 13 dB down, and far-off talk from about 15 dB.
+- **Some background passes for speech.** Far-off talk, a beat and quick knocks that ring on all do. So
+  does crackle, such as a worn record's 20 to 200 random clicks a second. So can any share of a hum, a
+  drone, a rumble or other very narrow sound, and even all of a hum that throbs, such as 100 Hz and
+  97 Hz together from a transformer and a fan.
+- **Enough of that background is measured along with a short voice.** Short is under 40 s without its
+  breaths, which can be a minute with them, or about 80 s under a louder part. Half a minute of talk at
+  -20 needs -2.99 dB, but it gets +9.75 with ten minutes of crackle, and +10.06 with a throbbing hum. A
+  longer pause costs more.
+- **A jingle doesn't keep that background out.** Far-off talk or crackle can't be told from a second
+  voice, so if it's measured without a jingle, it's measured with one too. A 5 s jingle at -10 and 10 s
+  of talk at -20 need -8.97 dB, but get -2.17 with a minute of crackle. Half an hour of far-off talk can
+  cost 15 dB in that way.
+- **A pause's edges count as up to 0.3 s of silence in the programme.** That lowers the reading by about
+  0.15 dB between answers of 8 s, and by 1 dB between answers of 1 s.
+- **A steady sound that breaks into speech counts for its first 0.4 s.** That much is taken for speech,
+  or for a loud part if it's that loud.
+
+### Programme that's taken for a pause
+
+These leave the softer part of an item too quiet on air.
+
+- **A loud part of 40 s is measured alone,** and so is one that's over an eighth as long as the speech
+  under it. The reading changes abruptly at those lengths. A jingle of 39 s is averaged with half an hour
+  of quiet talk, and one of 41 s is all that's measured.
+- **A guest who's more than 10 dB under 40 s of the host is a pause,** with or without a jingle. Uneven
+  voices whose levels overlap count as one toward those 40 s.
+- **A minute over the gate is measured alone, whatever fills it.** Each bang fills up to 0.4 s more than
+  its length, so 150 claps can do it. With a minute of the host, one bang hides a guest who's only 8 dB
+  down. A minute of talk at -28 and half an hour at -36 get +12.32 dB, but +0.61 after a bang at -7.
+- **Steady sound under the gate is left out.** That includes a second jingle and smooth music, so a bang
+  hides such music. A 1 s bang at -6 and ten minutes of a tone at -32 get -16.30 dB.
+- **Speech that's barely over its background looks steady too.** Talk that's 4 dB over a music bed is
+  mostly missed.
+- **Parts of uneven talk are missed,** most of all when it's quick, and up to 0.7 s at the start of each
+  phrase isn't yet known to be speech. That makes a jingle count for more, or leaves it to be measured
+  alone. Talk can need 12 times a 10 s jingle's length over noise that's 10 dB down, and up to 15 times
+  in an echoing hall. Talk of only a few seconds can need more.
+- **Very even, quick syllables can be missed altogether,** however long they last. That happens at five,
+  or at seven to ten, a second. Half an hour of them at -29, after a 10 s jingle at -10, needs +4.44 dB
+  but gets -12.94, and airs at -42 even if it's ridden. A louder jingle costs more.
+
+### Telling a jingle from the talk
+
+- **Only its level tells a jingle from background,** and the line is 7 dB under the loudest voice. An
+  uneven voice's loudest moment is up to about 6 dB over its level, so a jingle that's softer than the
+  presenter can still hide a softer voice. Background that comes within those 7 dB, as passing traffic
+  can, is taken for a jingle. That can get far-off talk or crackle measured, and a short voice turned up.
+- **A brief sound can be taken for part of a voice.** That happens if it's both under about 2 s long and
+  within about 9 dB of the loudest voice, over 400 ms. It can also happen to bangs under 3 s apart.
+- **A talk that's within about a dB or a second or two of a limit can go either way.** A sound's edges
+  aren't cut out exactly, and it moves the later syllables against the meter's steps. Talk that keeps
+  exact time with the steps can go either way from further off.
+
+### Readings that are off
+
+- **A peak at the very top of the band reads low,** and only the measured peak is kept under the ceiling,
+  so leave some room. A tone up to 0.44 of the sample rate reads at most 0.15 dB low or 0.03 dB high.
+  White noise or clipped hiss can read about 1.5 dB low, and samples of alternating sign about 7 dB low.
+- **Pauses can widen the range.** Background does if it's within 20 dB of the programme, and so do silent
+  pauses. Talk with a range of 0.5 dB has one of 6.0 as answers of 8 s with 4 s of silence after each.
+- **Sound that's too high to hear counts as loud.** At 96,000 Hz, talk at -35 gets +12.00 dB, but only
+  +3.07 with a 30 kHz whine whose height is -30 dB.
+- **A sting at an item's very start reads low.** One that dies away within 2 s gets +0.60 dB there, and
+  -2.54 after 0.3 s of silence.
+
+### Very quiet items
+
+The rule for dead inputs goes by the loudness alone.
+
+- **A real recording that's under -50 dB isn't turned up.**
+- **A dead input that reads -50 dB or louder is turned up.** Hum, a click or a large offset can do that.
+
+### Rides
+
+- **A ride lifts whatever passes the gate.** That includes music's soft passages and fades, and background.
+- **It lifts background that passes for speech,** by up to its whole reach and however long the voices
+  are, and doesn't call it a pause. Between two talks that get -3 dB, ten minutes of crackle or of a
+  throbbing hum get +17, and 10 s of crackle are lifted by nearly 15 dB.
+- **It doesn't lift smooth music under the gate,** or talk there that isn't heard as speech. Those are pauses.
+- **It takes a short sound within a pause for a pause.** Between talks at -35, a 2 s tone at -15 with 10 s
+  of silence on each side gets +10.06 dB, and airs 18 dB over the target.
+- **It takes short answers between longer gaps for a pause.** Between two songs at -10, answers of 2 s at
+  -26 with gaps of 3 s get the songs' -12.99 dB.
+- **A voice takes a few seconds to come up after a song.** It also goes down for a few seconds before one,
+  or before a pause that leads to one.
+- **A notch that doesn't divide 3 dB slows a ride.** In notches of 2 it moves 2 dB a second, and in
+  notches of 1.6 only 1.6. A voice can then be several notches under its nearest on the way up.
 
 ## How it measures
 
@@ -207,20 +289,18 @@ shelf at 1.5 kHz (Q 0.71), scaled to leave 1 kHz unchanged. The channels' powers
 weights of 1 for left, right and center, 1.41 for surrounds, 0 for low frequency, and 2 for mono,
 which is played on two speakers. A full-scale 1 kHz sine in stereo reads 0 dB.
 
-**Loudness** is the average power of the 400 ms windows that pass the gate, and of any quiet speech
-(below). One window ends every 100 ms.
+**Loudness** is the average power of the 400 ms windows that pass the gate, and of any quiet speech.
+One window ends at every step of 100 ms.
 
 **The gate** drops windows under -70 dB, and sorts the rest into bands of 0.1 dB. It takes bands from
 the loudest down, and stops at the first that's more than 10 dB under the average of the windows
-that it has taken. What's below that can't move the gate however long it lasts, and is a pause unless
-it's quiet speech. Until the gate has 20 s of windows, it averages as if silence made up the rest.
-That has two limits:
-- Background within 10 dB of the voices counts as programme, and a long pause of it gets them turned
-  up. With only 2 s of voice, that's 20 dB. Uneven background gets in from further down, since its
-  loudest moments lower the gate: traffic from about 13 dB, and far-off talk from about 15 dB.
-- The windows at a pause's edges are partly empty. Each pause lowers the reading as up to 0.3 s of
-  silence in the programme would, which is about 0.15 dB between answers of 8 s, and 1 dB between
-  answers of 1 s.
+that it has taken. Until it has 20 s of windows, it averages as if silence made up the rest. What's
+under the gate can't move it however long it lasts, and is a pause unless it's quiet speech.
+
+**Speech** is sound whose level keeps jumping, by over 3 dB from one step to the next. In the last ten
+steps, the power has to jump three times, and the *held* power four times, once of them in the window.
+The held power is the power over 180 Hz (a second-order high-pass, Q 0.71) in the second quietest of a
+step's five slices, and is at least -100 dB.
 
 **Quiet speech** is what a jingle or a bang leaves under the gate. The rule is:
 
@@ -230,42 +310,14 @@ That has two limits:
 The loud parts are what's more than 10 dB over that speech's average. The rest is that speech, and
 whatever passes the gate and isn't a loud part, even steady music. The speech has a gate of its
 own, 10 dB down, and counts down to the -70 dB floor. If there's softer speech under that gate, the
-rule is applied again without the loud parts. So a jingle's length doesn't count against the voices
+rule is applied again without the loud parts, so a jingle's length doesn't count against the voices
 after it. Steady sound under the first gate stays a pause, even if it's as loud as the speech.
-
-**Speech** is sound whose level keeps jumping, by over 3 dB from one step of 100 ms to the next. In the
-last ten steps, the power has to jump three times, and the *held* power four times, once of them in
-the window. That's the power over 180 Hz (a second-order high-pass, Q 0.71) in the second quietest of
-a step's five slices, and at least -100 dB. That's the only clue, so it's a guess, and "Which items
-to listen to" above says where it goes most wrong.
-
-So **to be measured alone**, a part has to be more than 10 dB over the rest (20 dB, if it lasts only
-2 s). If the rest is speech, the part also has to last 40 s, or over an eighth as long as the rest.
-The limits are:
-- The reading changes abruptly at those lengths. A jingle of 39 s is averaged with half an hour of
-  quiet talk, and one of 41 s is all that's measured.
-- A guest who's more than 10 dB under 40 s of the host is a pause, with or without a jingle. Uneven
-  voices whose levels overlap count as one toward those 40 s.
-- An item with a minute over the gate is measured by that alone, whatever fills the minute. Each bang
-  fills up to 0.4 s more than its length, so 150 claps can do it.
-- Far-off talk, crackle, a beat, or quick knocks that ring on count as speech. Enough of it beside
-  under 40 s of voice gets that voice turned up, with or without a jingle. Breaths don't count toward
-  the 40 s, so that voice can run to a minute, or about 80 s if it's under a louder part.
-- A hum, a drone, a rumble or other sound in a very narrow band can waver as speech does. Any share of
-  it can then pass for speech, even all.
-- Smooth music, a second jingle that's under the gate, and speech that's barely over its background
-  look steady, and are left out.
-- So do parts of uneven talk, most of all when it's quick. It can need 12 times a 10 s jingle's length
-  over noise that's 10 dB down, and up to 15 times in an echoing hall. Talk of only a few seconds can
-  need more, and very even, quick syllables can be missed however long they last. Missed talk makes
-  the jingle count for more, or leaves it to be measured alone.
-- Up to 0.7 s at the start of each phrase isn't yet known to be speech. And the first 0.4 s of a
-  steady sound that breaks into speech counts as speech, or as a loud part if it's that loud.
 
 **A talk is also judged without its jingles and bangs,** so that they don't hide a softer voice. If
 less than a minute passes the gate, the gate and the rule for quiet speech are run again without the
 bangs, and again without the steady sound too. The speech that either run measures is measured, if
-what it left out comes to under 40 s, and the rest is at least eight times as long.
+what it left out comes to under 40 s, and the rest is at least eight times as long. An item with no
+bang and no steady sound isn't judged again.
 - A *voice* is a window of speech, if the power jumps three times in the second before it, and a step
   in the 1.6 s before that is as loud as it is.
 - If the item gets more than 6 dB over its loudest voice, its *bangs* are all that's more than 1 dB
@@ -273,26 +325,12 @@ what it left out comes to under 40 s, and the rest is at least eight times as lo
 - Sound is *steady* after 1.5 s with no jump. It's left out with all in its band that isn't speech,
   unless it's more than 7 dB under the loudest voice, as room tone is.
 
-An item with neither isn't judged again. The limits are:
-- Only its level tells a jingle from background. An uneven voice's loudest moment is up to about 6 dB
-  over its level, so a jingle that's softer than the presenter can still hide a softer voice. And
-  background that comes within those 7 dB, as passing traffic can, is taken for a jingle. That can get
-  far-off talk or crackle measured, and a short voice turned up.
-- A sound that's both under about 2 s long and within about 9 dB of the loudest voice, over 400 ms,
-  can be taken for part of that voice. So can bangs that are under 3 s apart.
-- A sound's edges aren't cut out exactly, and it moves the later syllables against the meter's steps.
-  So a talk that's within about a dB or a second or two of a limit can go either way. Talk that keeps
-  exact time with the steps can from further off.
-- Far-off talk or crackle that's measured without the jingle is measured with it too.
-
 **Range** is the distance from the 10th to the 95th percentile of 3 s windows, to the nearest band.
-Its gate works the same way, but 20 dB down, so background above that widens the range. Quiet speech
-that counts for the loudness counts here too, with its own gate 20 dB down.
+Its gate works the same way, but 20 dB down. Quiet speech that counts for the loudness counts here
+too, with its own gate 20 dB down.
 
 **Peaks** are found in every channel, at 8 points per sample, by a 32-tap sinc under a Kaiser window
-(β 5.5). A tone up to 0.44 of the sample rate reads at most 0.15 dB low or 0.03 dB high. Above that,
-a peak between samples may read lower, by up to about 1.5 dB in white noise or clipped hiss, so leave
-some room in your ceiling.
+(β 5.5).
 
 **Gain** is the target less the loudness, but never more than would put the peak 0.01 dB under the
 ceiling. An item that's silent or under 400 ms is `unmeasured`, and is never turned up.
@@ -300,10 +338,7 @@ ceiling. An item that's silent or under 400 ms is `unmeasured`, and is never tur
 **An item under -50 dB is never turned up** either, since it may be a dead input. If it's under the
 target, its gain is 0, or less if its peak needs that. Its outcome is `too_quiet`, which says how
 many dB under the target that gain leaves it. If it's at or over the target, it's treated as any
-other item is, and so is one at exactly -50 dB. The rule goes by the loudness alone, so it has two
-limits:
-- A real recording that's under -50 dB isn't turned up.
-- A dead input that reads -50 dB or louder, from its hum, a click or a larger offset, still is.
+other item is, and so is one at exactly -50 dB.
 
 **A ride** is decided like this:
 1. A 400 ms window counts if it's at least -50 dB, and either passes the loudness gate or is speech.
@@ -315,15 +350,9 @@ limits:
    one such point it follows that, and with none, the base.
 5. Each gain is the highest that's no more than its point wants, keeps the peaks in the second on each
    side 0.01 dB under the ceiling, and is within 3 dB of its neighbors' gains. A peak within 16
-   samples of a point may count on both sides.
+   samples of a point, which is 2 ms at most, may count on both sides.
 
 An item that's unmeasured or under -50 dB isn't ridden. Every point is a pause, with the single gain.
-The limits of a ride are:
-- Music's soft passages and fades are lifted, as long as they pass the gate.
-- So is background that passes the gate, or passes for speech.
-- Smooth music under the gate is a pause, and isn't lifted. Nor is talk there that isn't heard as speech.
-- A voice takes a few seconds to come up after a song. It also goes down for a few seconds before
-  one, or before a pause that leads to one.
 
 ## What's proved
 
@@ -434,5 +463,4 @@ channel.
 All the test audio is synthesized (signals.tests and hosts/c/). It has sines, clicks and chords. The
 voices are a 140 Hz buzz in even syllables, and four talkers whose phrases and syllables vary at
 random. The pauses have white noise, hum, ventilation, rumble, traffic, a fridge, clicks, crackle or a
-rattle. No real recording has been tried. So besides those in "Which items to listen to", listen to the
-first few items whose speech is far under a jingle, or that have under a minute of voice and a long pause.
+rattle.

@@ -419,7 +419,7 @@ test "quick talk over a little noise is measured if it's ten times as long as a 
   expect loudness_of(part(jingle(), 0.0, 100) + part(noisy, -30.0, 1_000)) < -9.0
 }
 
-// This is one of rule 7's limits in NOTES.md. The test keeps it from getting worse.
+// This is one of README.md's limits. The test keeps it from getting worse.
 test "quick talk has to be 10 times as long as a jingle, breaths included, or 12 times over noise" {
   (noise_level, enough) = each((-200.0, 1_000), (-40.0, 1_200))
   talk = part(talk_of(:quick_and_high, u64(each(1..=3)), 120.0), -30.0, 1_200)

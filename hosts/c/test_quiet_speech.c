@@ -240,7 +240,7 @@ static void expect_ride(const char *item, Answer answer, int pauses, double top_
   expect_near(item, "ride's highest gain", answer.top_gain, top_gain, 0.3);
 }
 
-// These two keep README.md's "Which items to listen to" true. The answers are wrong for a listener,
+// These two keep README.md's "Limits" true. The answers are wrong for a listener,
 // but they're what the one rule for speech gives.
 static void test_background_that_passes_for_speech(void) {
   Part brief = {beeps, 30, -20}, talk = {beeps, 2 * MINUTE, -20};
