@@ -1,19 +1,8 @@
 // Tests what only the built library shows: its vector code, real sizes, threads and speed.
-#include <math.h>
 #include <pthread.h>
-#include <stdio.h>
-#include <stdlib.h>
 #include <time.h>
 
-#include "loudness.h"
-
-#define EXPECT(condition) expect(condition, #condition, __LINE__)
-
-static void expect(bool is_true, const char *what, int line) {
-  if (is_true) return;
-  fprintf(stderr, "test_meter.c:%d: failed: %s\n", line, what);
-  exit(1);
-}
+#include "testing.h"
 
 enum { RATE = 48000, SECOND = 2 * RATE, ITEM = 5 * SECOND + 777, THREADS = 4 };
 
@@ -30,28 +19,8 @@ _Static_assert(loudness_Speaker_mono == 0 && loudness_Speaker_left == 1 &&
                    loudness_Speaker_right_surround == 6,
                "a speaker's number has changed");
 
-static const loudness_Speaker stereo[] = {loudness_Speaker_left, loudness_Speaker_right};
-
-static loudness_Meter new_meter(int64_t rate, const loudness_Speaker *speakers, size_t channels) {
-  loudness_Bytes layout = {speakers, channels};
-  loudness_MeterOrBadFormat made = loudness_Meter_new(rate, layout);
-  EXPECT(made.kind == loudness_MeterOrBadFormat_ok);
-  return made.ok;
-}
-
-static void add(loudness_Meter *meter, const float *samples, size_t size) {
-  loudness_F32Slice block = {samples, size};
-  EXPECT(loudness_Meter_add(meter, block).kind == loudness_NothingOrBadSample_ok);
-}
-
-static loudness_Reading finish(loudness_Meter *meter) {
-  loudness_Reading reading = loudness_Meter_reading(meter);
-  loudness_drop_Meter(meter);
-  return reading;
-}
-
 static loudness_Reading measure(const float *samples, size_t size) {
-  loudness_Meter meter = new_meter(RATE, stereo, 2);
+  loudness_Meter meter = new_meter(RATE, stereo);
   add(&meter, samples, size);
   return finish(&meter);
 }
@@ -67,16 +36,12 @@ static bool is_same(loudness_F64OrNone a, loudness_F64OrNone b) {
   return a.is_some && b.is_some && a.value == b.value;
 }
 
-static bool is_about(loudness_F64OrNone level, double expected, double tolerance) {
-  return level.is_some && fabs(level.value - expected) <= tolerance;
-}
-
 // Feeds two items in turn, in blocks of 0 up to `largest_block` samples.
 static void *chop_two_items(void *largest_block) {
   size_t largest = *(size_t *)largest_block, done[2] = {0, 0};
   unsigned seed = largest;
   float *items[2] = {noise(ITEM, 0.5, seed), noise(ITEM, 0.01, seed + 1)};
-  loudness_Meter meters[2] = {new_meter(RATE, stereo, 2), new_meter(RATE, stereo, 2)};
+  loudness_Meter meters[2] = {new_meter(RATE, stereo), new_meter(RATE, stereo)};
 
   for (int i = 0; done[0] < ITEM || done[1] < ITEM; i = 1 - i) {
     size_t size = rand_r(&seed) % (largest + 1);
@@ -108,15 +73,14 @@ static void test_that_applied_gain_stays_under_the_ceiling(void) {
     float *samples = noise(SECOND, 0.03 * seed, seed);
     loudness_Reading before = measure(samples, SECOND);
     loudness_Goal goal = {.target = 0, .ceiling = -0.1 * seed};
-    loudness_SuggestionOrBadRequest suggested = loudness_suggest_gain(&before, &goal);
-    EXPECT(suggested.kind == loudness_SuggestionOrBadRequest_ok);
-    EXPECT(suggested.ok.outcome.kind == loudness_Outcome_short_of_target);
+    loudness_Suggestion suggested = suggestion_for(before, goal);
+    EXPECT(suggested.outcome.kind == loudness_Outcome_short_of_target);
 
-    float factor = pow(10, suggested.ok.gain / 20);
+    float factor = pow(10, suggested.gain / 20);
     for (int i = 0; i < SECOND; i++) samples[i] *= factor;
     loudness_Reading after = measure(samples, SECOND);
     EXPECT(is_about(after.peak, goal.ceiling - loudness_ceiling_margin, 1e-4));
-    EXPECT(is_about(after.loudness, -suggested.ok.outcome.short_of_target, 1e-4));
+    EXPECT(is_about(after.loudness, -suggested.outcome.short_of_target, 1e-4));
     free(samples);
   }
 }
@@ -130,7 +94,7 @@ static double add_repeatedly(loudness_Meter *meter, const float *second, int tim
 
 static void test_an_hour_of_pause(void) {
   float *voice = noise(SECOND, 0.1, 1), *room_tone = noise(SECOND, 0.02, 2);
-  loudness_Meter meter = new_meter(RATE, stereo, 2);
+  loudness_Meter meter = new_meter(RATE, stereo);
   add_repeatedly(&meter, voice, 30);
   add_repeatedly(&meter, room_tone, 1);
   loudness_Reading before = loudness_Meter_reading(&meter);
@@ -144,7 +108,7 @@ static void test_an_hour_of_pause(void) {
 // Without the meter's precautions, these take some sixty times as long as other audio.
 static void test_subnormal_samples(void) {
   float *ordinary = noise(SECOND, 0.1, 1), *subnormal = noise(SECOND, 1e-39, 1);
-  loudness_Meter meter = new_meter(RATE, stereo, 2);
+  loudness_Meter meter = new_meter(RATE, stereo);
   double usual_time = add_repeatedly(&meter, ordinary, 60);
   EXPECT(add_repeatedly(&meter, subnormal, 60) < 10 * usual_time);
   loudness_drop_Meter(&meter);
@@ -156,7 +120,8 @@ static void test_the_largest_format_at_its_loudest(void) {
   loudness_Speaker speakers[loudness_max_channels];
   float frame[loudness_max_channels];
   for (int i = 0; i < loudness_max_channels; i++) speakers[i] = loudness_Speaker_mono;
-  loudness_Meter meter = new_meter(loudness_max_sample_rate, speakers, loudness_max_channels);
+  loudness_Bytes layout = {speakers, loudness_max_channels};
+  loudness_Meter meter = new_meter(loudness_max_sample_rate, layout);
 
   for (int at = 0; at < loudness_max_sample_rate / 2; at++) {
     float sample = loudness_max_sample * sin(2 * M_PI * 1000 * at / loudness_max_sample_rate);

@@ -1,18 +1,8 @@
 // Rides whole shows through the built library, up to one that lasts a day.
-#include <math.h>
-#include <stdio.h>
-#include <stdlib.h>
 #include <time.h>
 
-#include "loudness.h"
-
-#define EXPECT(condition) expect(condition, #condition, __LINE__)
-
-static void expect(bool is_true, const char *what, int line) {
-  if (is_true) return;
-  fprintf(stderr, "test_ride.c:%d: failed: %s\n", line, what);
-  exit(1);
-}
+#include "sounds.h"
+#include "testing.h"
 
 // The daemon relies on these numbers, so a new case goes last.
 _Static_assert(loudness_BadFormat_length == 3 && loudness_BadRide_target == 0 &&
@@ -21,57 +11,31 @@ _Static_assert(loudness_BadFormat_length == 3 && loudness_BadRide_target == 0 &&
                    loudness_BadRide_notch == 5 && loudness_BadRequest_notch == 3,
                "a reason's number has changed");
 
-enum { RATE = 8000, DAY = loudness_max_ride_seconds };
-
-static const loudness_Goal station = {.target = -23, .ceiling = -1};
+enum { DAY = loudness_max_ride_seconds };
 
 // The item that's being built, in mono.
 static float show[840 * RATE];
 static size_t show_size;
 
-static void append_tone(int seconds, double level) {
-  double height = pow(10, level / 20);
-  for (int i = 0; i < seconds * RATE; i++) {
-    show[show_size++] = height * sin(2 * M_PI * 1000 * i / RATE);
-  }
-}
-
-// Talk is a tone that's on for 200 ms, and then off for 200 ms.
-static void append_talk(int seconds, double level) {
-  float *talk = show + show_size;
-  append_tone(seconds, level + 3.01);
-  for (int i = 0; i < seconds * RATE; i++) {
-    if (i / (RATE / 5) % 2 == 1) talk[i] = 0;
+static void append(Sound sound, int seconds, double level) {
+  for (int second = 0; second < seconds; second++) {
+    synthesize(show + show_size, sound, second, level);
+    show_size += RATE;
   }
 }
 
 static void begin_with_song(int seconds) {
   show_size = 0;
-  append_tone(seconds, -10);
+  append(tone, seconds, -10);
 }
 
-static loudness_Meter new_meter(void) {
-  loudness_Speaker mono = loudness_Speaker_mono;
-  loudness_Bytes layout = {&mono, 1};
-  loudness_MeterOrBadFormat made = loudness_Meter_new_for_ride(RATE, layout, DAY);
-  EXPECT(made.kind == loudness_MeterOrBadFormat_ok);
-  return made.ok;
-}
-
-static void add(loudness_Meter *meter, size_t from, size_t to, size_t block_size) {
+static void add_show(loudness_Meter *meter, size_t from, size_t to, size_t block_size) {
   for (size_t at = from; at < to; at += block_size) {
-    loudness_F32Slice block = {show + at, to - at < block_size ? to - at : block_size};
-    EXPECT(loudness_Meter_add(meter, block).kind == loudness_NothingOrBadSample_ok);
+    add(meter, show + at, to - at < block_size ? to - at : block_size);
   }
 }
 
-static loudness_Ride ask(const loudness_Meter *meter, double reach) {
-  loudness_RideOrBadRide asked = loudness_Meter_ride(meter, &station, reach);
-  EXPECT(asked.kind == loudness_RideOrBadRide_ok);
-  return asked.ok;
-}
-
-static loudness_Ride ask_notched(const loudness_Meter *meter, double notch) {
+static loudness_Ride notched_ride_of(const loudness_Meter *meter, double notch) {
   loudness_RideOrBadRide asked = loudness_Meter_notched_ride(meter, &station, 20, notch);
   EXPECT(asked.kind == loudness_RideOrBadRide_ok);
   return asked.ok;
@@ -81,14 +45,10 @@ static bool is_near(double found, double expected) { return fabs(found - expecte
 
 // Rides the show, whose single gain has to be `single_gain`.
 static loudness_Ride ride_show(double reach, double single_gain) {
-  loudness_Meter meter = new_meter();
-  add(&meter, 0, show_size, show_size);
-  loudness_Ride ride = ask(&meter, reach);
-  loudness_Reading reading = loudness_Meter_reading(&meter);
-  loudness_drop_Meter(&meter);
-
-  loudness_SuggestionOrBadRequest single = loudness_suggest_gain(&reading, &station);
-  EXPECT(single.kind == loudness_SuggestionOrBadRequest_ok && is_near(single.ok.gain, single_gain));
+  loudness_Meter meter = new_meter_for_ride(RATE, mono, DAY);
+  add(&meter, show, show_size);
+  loudness_Ride ride = ride_of(&meter, reach);
+  EXPECT(is_near(suggestion_for(finish(&meter), station).gain, single_gain));
   EXPECT(ride.frames_apart == RATE && ride.points.size == show_size / RATE + 1);
   return ride;
 }
@@ -128,7 +88,7 @@ static bool is_same(loudness_Ride a, loudness_Ride b) {
 
 static void test_a_link_after_a_song(void) {
   begin_with_song(120);
-  append_talk(120, -26);
+  append(talk, 120, -26);
   loudness_Ride ride = ride_show(20, -12.99), held_back = ride_show(6, -12.99);
   EXPECT(has_gain(ride, 0, 119, -12.99));
   EXPECT(has_gain(ride, 125, 240, 1) && is_over_by(ride, 125, 240, -2));
@@ -136,11 +96,11 @@ static void test_a_link_after_a_song(void) {
 
   size_t block_sizes[] = {1, 799, 50000};
   for (int i = 0; i < 3; i++) {
-    loudness_Meter meter = new_meter();
-    add(&meter, 0, show_size / 2, block_sizes[i]);
-    loudness_Ride halfway = ask(&meter, 20);
-    add(&meter, show_size / 2, show_size, block_sizes[i]);
-    loudness_Ride chopped = ask(&meter, 20);
+    loudness_Meter meter = new_meter_for_ride(RATE, mono, DAY);
+    add_show(&meter, 0, show_size / 2, block_sizes[i]);
+    loudness_Ride halfway = ride_of(&meter, 20);
+    add_show(&meter, show_size / 2, show_size, block_sizes[i]);
+    loudness_Ride chopped = ride_of(&meter, 20);
     EXPECT(halfway.points.size == 121 && is_same(chopped, ride));
     loudness_drop_Ride(&halfway);
     loudness_drop_Ride(&chopped);
@@ -152,10 +112,10 @@ static void test_a_link_after_a_song(void) {
 
 static void test_a_link_after_a_song_in_notches(void) {
   begin_with_song(120);
-  append_talk(120, -26);
-  loudness_Meter meter = new_meter();
-  add(&meter, 0, show_size, show_size);
-  loudness_Ride ride = ask_notched(&meter, 0.5);
+  append(talk, 120, -26);
+  loudness_Meter meter = new_meter_for_ride(RATE, mono, DAY);
+  add(&meter, show, show_size);
+  loudness_Ride ride = notched_ride_of(&meter, 0.5);
   loudness_drop_Meter(&meter);
 
   EXPECT(ride.points.size == 241);
@@ -172,7 +132,7 @@ static void test_a_link_after_a_song_in_notches(void) {
 
 static void test_a_long_talk_after_a_jingle(void) {
   begin_with_song(20);
-  append_talk(300, -30);
+  append(talk, 300, -30);
   loudness_Ride ride = ride_show(20, -1.54);
   EXPECT(has_gain(ride, 0, 17, -11) && is_over_by(ride, 0, 17, 2));
   EXPECT(has_gain(ride, 26, 320, 5) && is_over_by(ride, 26, 320, -2));
@@ -181,9 +141,9 @@ static void test_a_long_talk_after_a_jingle(void) {
 
 static void test_a_long_pause_between_two_talks(void) {
   begin_with_song(120);
-  append_talk(60, -26);
-  append_tone(600, -45);
-  append_talk(60, -30);
+  append(talk, 60, -26);
+  append(tone, 600, -45);
+  append(talk, 60, -30);
   loudness_Ride ride = ride_show(20, -12.99);
   double in_pause = ride.points.data[182].gain;
   EXPECT(is_pause(ride, 182, 779) && 1 <= in_pause && in_pause <= 2);
@@ -194,7 +154,7 @@ static void test_a_long_pause_between_two_talks(void) {
 
 static void test_talk_that_is_too_faint_to_count(void) {
   begin_with_song(120);
-  append_talk(120, -52);
+  append(talk, 120, -52);
   loudness_Ride ride = ride_show(30, -12.99);
   EXPECT(has_gain(ride, 0, 240, -12.99) && is_pause(ride, 121, 240));
   loudness_drop_Ride(&ride);
@@ -203,7 +163,7 @@ static void test_talk_that_is_too_faint_to_count(void) {
 // `exact` is the meter's ride without a notch.
 static void check_in_notches(const loudness_Meter *meter, loudness_Ride exact, double notch) {
   clock_t start = clock();
-  loudness_Ride ride = ask_notched(meter, notch);
+  loudness_Ride ride = notched_ride_of(meter, notch);
   double seconds = (double)(clock() - start) / CLOCKS_PER_SEC;
   printf("In notches of %g dB, it took %.3f s.\n", notch, seconds);
   EXPECT(seconds < 1);
@@ -221,16 +181,16 @@ static void check_in_notches(const loudness_Meter *meter, loudness_Ride exact, d
 // It has six hours of songs and links, twelve of room tone, and six more of songs and links.
 static void test_a_day(void) {
   begin_with_song(120);
-  append_talk(120, -26);
-  append_tone(240, -45);
-  loudness_Meter meter = new_meter();
+  append(talk, 120, -26);
+  append(tone, 240, -45);
+  loudness_Meter meter = new_meter_for_ride(RATE, mono, DAY);
   for (int second = 0; second < DAY; second += 240) {
     size_t from = DAY / 4 <= second && second < 3 * DAY / 4 ? 240 * RATE : 0;
-    add(&meter, from, from + 240 * RATE, 4096);
+    add_show(&meter, from, from + 240 * RATE, 4096);
   }
 
   clock_t start = clock();
-  loudness_Ride ride = ask(&meter, 20);
+  loudness_Ride ride = ride_of(&meter, 20);
   double seconds = (double)(clock() - start) / CLOCKS_PER_SEC;
   printf("A day's ride took %.3f s.\n", seconds);
   EXPECT(seconds < 1);
@@ -243,7 +203,7 @@ static void test_a_day(void) {
   for (int i = 0; i < 4; i++) check_in_notches(&meter, ride, notches[i]);
   loudness_drop_Ride(&ride);
 
-  add(&meter, 0, 1, 1);
+  add(&meter, show, 1);
   loudness_RideOrBadRide late = loudness_Meter_ride(&meter, &station, 20);
   EXPECT(late.kind == loudness_RideOrBadRide_failed);
   EXPECT(late.failed == loudness_BadRide_outran_length);
