@@ -14,10 +14,12 @@ $compile hosts/c/synthesize.c -lm -o dist/synthesize
 $compile hosts/c/test_meter.c dist/c/libloudness.a -pthread -lm -o dist/test_meter
 $compile hosts/c/test_quiet_speech.c dist/c/libloudness.a -lm -o dist/test_quiet_speech
 $compile hosts/c/test_ride.c dist/c/libloudness.a -lm -o dist/test_ride
+$compile hosts/c/test_limits.c dist/c/libloudness.a -lm -o dist/test_limits
 
 dist/test_meter
 dist/test_quiet_speech
 dist/test_ride
+dist/test_limits
 
 for item in interview music archive dead; do
   echo "== $item"
@@ -119,6 +121,19 @@ expect_refusal "the reach has to be from 0 to 30" '' --notch 0 8000 mono -23 -1 
 expect_refusal "the target and the ceiling have to be from -70 to 0" '' --notch 0 8000 mono 23 -1
 expect_refusal "the input has a sample that isn't audio" '\377\377\377\377' 48000 mono -23 -1
 expect_refusal "the input ends in the middle of a sample" '\0\0\0\0\0' 48000 mono -23 -1
+
+# Takes playout's arguments, which are too few.
+expect_usage() {
+  status=0
+  dist/playout "$@" < /dev/null > dist/report.txt 2> dist/refusal.txt || status=$?
+  test $status = 2
+  test ! -s dist/report.txt
+  echo "usage: playout [--notch DB] RATE mono|stereo|5.1 TARGET_DB CEILING_DB [REACH_DB] < ITEM.f32" |
+    diff - dist/refusal.txt
+}
+
+expect_usage
+expect_usage --notch 0.5
 
 # A gain that couldn't be written mustn't look like a success.
 status=0

@@ -32,12 +32,14 @@ static const Sound talk = {beeps, 1000, M_SQRT2};
 
 static const Sound speech = {syllables, 4, 1};
 
+static inline double sample_of(Sound sound, double time) {
+  return sound.height * sound.shape(sound.hz, time);
+}
+
 // Fills `samples` with one second of a sound. `gain` is in dB.
 static inline void synthesize(float samples[RATE], Sound sound, int second, double gain) {
-  double height = sound.height * amplitude(gain);
-  for (int i = 0; i < RATE; i++) {
-    samples[i] = height * sound.shape(sound.hz, second + (double)i / RATE);
-  }
+  double factor = amplitude(gain);
+  for (int i = 0; i < RATE; i++) samples[i] = factor * sample_of(sound, second + (double)i / RATE);
 }
 
 static inline void play(loudness_Meter *meter, Sound sound, int seconds, double gain) {
