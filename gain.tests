@@ -1,11 +1,6 @@
+import ./fixtures { reading_with, station }
 import ./loudness { Meter, Speaker }
 import ./signals { amplitude, is_about, noise, silence, tone, voice }
-
-const station = Goal { target: -23.0, ceiling: -1.0 }
-
-fn reading_with(loudness: F64?, peak: F64?) -> Reading {
-  Reading { loudness, range: none, peak, sample_peak: peak }
-}
 
 test "an item with room is taken to the target" {
   expect suggest_gain(reading_with(-30.0, -12.0), station)

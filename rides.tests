@@ -1,9 +1,9 @@
+import ./fixtures { station }
 import ./plain_meter
 import ./plain_ride
 import ./signals { amplitude, is_about, noise, silence, steps_of, tone, voice }
 
 const rate = 8_000
-const station = Goal { target: -23.0, ceiling: -1.0 }
 
 fn meter_of(
   samples: [F32],

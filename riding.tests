@@ -1,10 +1,5 @@
+import ./fixtures { reading_with, station }
 import ./plain_ride
-
-const station = Goal { target: -23.0, ceiling: -1.0 }
-
-fn reading_with(loudness: F64?, peak: F64 = -10.0) -> Reading {
-  Reading { loudness, range: none, peak, sample_peak: peak }
-}
 
 // The item is at -20 dB, so its base gain is -3.
 fn gains_for(levels: [F64?], reach: F64 = 20.0) -> List<F64> {

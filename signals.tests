@@ -68,7 +68,7 @@ pub fn uneven_talk(talker: Talker, seconds: F64, rate: Int, seed: u64) -> List<F
   samples[..frames(seconds, rate)]
 }
 
-pub type Background = ventilation | rumble | traffic | fridge | clock | crackle
+pub type Background = ventilation | rumble | traffic | fridge | clock | sparse_clicks
 
 // What a pause may have in it, besides white noise and hum.
 pub fn background_of(kind: Background, seconds: F64, rate: Int, seed: u64) -> List<F32> {
@@ -87,7 +87,7 @@ pub fn background_of(kind: Background, seconds: F64, rate: Int, seed: u64) -> Li
       :fridge => 0.3 * dull
         + if time.floor_mod(10.0) < 6.0 { 0.2 * (tau * 100.0 * time).sin() } else { 0.0 }
       :clock => 0.1 * dull + if i % rate < rate / 200 { white } else { 0.0 }
-      :crackle => 0.1 * dull + if rng.below(2 * rate) == 0 { 1.0 } else { 0.0 }
+      :sparse_clicks => 0.1 * dull + if rng.below(2 * rate) == 0 { 1.0 } else { 0.0 }
     }
 
     samples.push(F32(sample))

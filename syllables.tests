@@ -23,19 +23,19 @@ test "silence, room tone and hum aren't speech" {
   expect not verdicts(tone(each(50.0, 60.0, 63.0, 100.0), -30.0, 3.0, rate)).has(true)
 }
 
-test "nor is room tone that's mostly bass" {
+test "room tone that's mostly bass isn't speech" {
   var samples = noise(-50.0, 60.0, rate)
   for i in 1..samples.size { samples[i] += 0.99 * samples[i - 1] }
   expect not verdicts(samples).has(true)
 }
 
-test "nor is a clock that ticks every second" {
+test "a clock that ticks every second isn't speech" {
   var samples = noise(-50.0, 5.0, rate)
   for at in each(0, 400, 799)..samples.size by rate { samples[at] = 0.5 }
   expect not verdicts(samples).has(true)
 }
 
-test "nor is a motor's rattle, though it falls in some slices and not in others" {
+test "a motor's rattle isn't speech, though it falls in some slices and not in others" {
   var samples = noise(-60.0, 10.0, rate)
   for at in 0..samples.size by rate / each(7, 15, 25, 33, 36, 44) { samples[at] = 0.5 }
   expect not verdicts(samples).has(true)

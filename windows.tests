@@ -135,7 +135,7 @@ fn reads_as_a_whole(steps: [Step]) -> Bool {
   is_about(windows_of(List.filled(10, Step {}) + steps).loudness(), decibels(steps), 0.3)
 }
 
-test "just ten times as long of speech is enough, wherever the gate cuts it" {
+test "speech that's just ten times as long as a jingle is measured, wherever the gate cuts it" {
   steps = each(10, 100, 300)
   (loud, talk) = (part(jingle(), -6.0, steps), speech())
 
@@ -146,7 +146,7 @@ test "just ten times as long of speech is enough, wherever the gate cuts it" {
   }
 }
 
-test "speech is measured down to the floor, and no further" {
+test "speech under a jingle is measured down to the floor, and no further" {
   item = part(jingle(), -6.0, 10) + part(speech(), each(-68.0, -71.0), 6_000)
   expect is_about(windows_of(item).loudness(), decibels(over_gate(item, 4, 100.0).map(solid)), 0.05)
 }
@@ -166,7 +166,7 @@ test "a part is measured alone if it's 40 s long, or the speech is under eight t
   )
 }
 
-test "bursts of noise that are under the gate, but far over the speech, don't hide it either" {
+test "bursts of noise that are under the gate, but far over quiet speech, don't hide that speech" {
   stretch = part(jingle(), 0.0, 10) + part(speech(), -51.0, 100)
   burst = part(room_tone(), -30.0, 4)
   expect reads_as_a_whole(stretch + stretch + stretch)
@@ -235,7 +235,10 @@ test "a brief part never hides the talk under it, however many levels a show has
   }
 }
 
-test "nor over half of it, if a gate cuts through the talk" (show: Show, late: Lateness) {
+test "a brief part never hides over half of a talk that a gate cuts through" (
+  show: Show,
+  late: Lateness,
+) {
   (item, heard) = show.steps(speech(late))
   expect agrees_with_plain_meter(item)
 
@@ -375,7 +378,7 @@ test "a long pause reads as a brief one does, whoever talks and whatever is in i
 }
 
 test "an hour of rumble or sparse clicks doesn't get a short voice turned up" {
-  pause = part(pause_of(each(:rumble, :crackle), 1, 200.0), -50.0, 36_000)
+  pause = part(pause_of(each(:rumble, :sparse_clicks), 1, 200.0), -50.0, 36_000)
   answer = part(talk_of(:ordinary, 1), -18.0, 100)
   expect loudness_of(answer + pause) == loudness_of(answer + pause[..10])
 }
@@ -483,7 +486,7 @@ test "a jingle or a bang never gets a voice set aside that's measured without it
   }
 }
 
-test "nor does it get far-off talk measured that's a pause without it" (
+test "a jingle or a bang never gets far-off talk measured that's a pause without it" (
   host_steps: PresenterSteps,
   share: Percent,
   sound: Sound,
@@ -534,7 +537,7 @@ test "a jingle or a bang doesn't hide the softer of two uneven voices" {
   }
 }
 
-test "nor do several of them" {
+test "several stings and bangs in one bulletin don't hide its softer voice" {
   (sting, bang) = (part(jingle(), -17.05, 20), part(jingle(), -8.05, 5))
   (presenter, clip) = (part(even_speech, -20.05, 50), part(even_speech, -32.05, 200))
   item = sting + presenter + bang + presenter + bang + clip + bang + clip + sting
