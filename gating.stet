@@ -116,47 +116,35 @@ pub fn Histogram.add(edit self, window: Window) {
   }
 }
 
-// Works down from the band `top`.
-fn programme(bands: [Tally], gate: F64, top: Size = 0) -> Programme {
-  require bands.size == band_count, top <= band_count
+// A choice of an item's windows, which a gate can work down through.
+trait Bands {
+  at(self, band: Size) -> Tally
+    require band < band_count
+}
 
-  claim identical(result, programme_from(bands, gate, top, Tally {}))
+// Returns what passes a gate that works down from the band `top`.
+fn Bands.programme(self, gate: F64, top: Size = 0) -> Programme {
+  require top <= band_count
+
+  claim identical(result, programme_from(self, gate, top, Tally {}))
   claim top <= result.bands <= band_count
 
   var total = Tally {}
   for band in top..band_count {
     invariant identical(
-      programme_from(bands, gate, band, total),
-      programme_from(bands, gate, top, Tally {}),
+      programme_from(self, gate, band, total),
+      programme_from(self, gate, top, Tally {}),
     )
 
     if total.keeps_out(band, gate) { return Programme { bands: band, total } }
-    total = total.plus(bands[band])
+    total = total.plus(@at(band))
   }
 
   Programme { bands: band_count, total }
 }
 
-// The windows that may be measured: all those in the bands over the gate, and only speech in the
-// rest. Other sound under the gate is out of its reach, so it's always a pause. Above the band
-// `skips_steady_until`, one that has steady sound gives only its speech too.
-data Gated { over_gate: [Tally], speech: [Tally], skips_steady_until: Size = 0 }
-  where over_gate.size <= band_count and speech.size == band_count
-
-fn Histogram.gated(self, gate: F64) -> Gated {
-  Gated { over_gate: @bands[..programme(@bands, gate).bands], speech: @speech }
-}
-
-fn Gated.at(self, band: Size) -> Tally {
-  require band < band_count
-
-  is_whole =
-    band < @over_gate.size and not (band < @skips_steady_until and @over_gate[band].has_steady)
-  if is_whole { @over_gate[band] } else { @speech[band] }
-}
-
 // Adds up the bands from `top` until `bottom`.
-fn Gated.total(self, top: Size, bottom: Size) -> Tally {
+fn Bands.total(self, top: Size, bottom: Size) -> Tally {
   require bottom <= band_count
 
   claim identical(result, total_of(self, top, bottom))
@@ -169,6 +157,30 @@ fn Gated.total(self, top: Size, bottom: Size) -> Tally {
   }
 
   total
+}
+
+// All of an item's windows.
+data Ungated { bands: [Tally] } where bands.size == band_count
+
+Ungated is Bands {
+  fn at(self, band: Size) -> Tally { @bands[band] }
+}
+
+// The windows that may be measured: all those in the bands over the gate, and only speech in the
+// rest. Other sound under the gate is out of its reach, so it's always a pause.
+data Gated { over_gate: [Tally], speech: [Tally] }
+  where over_gate.size <= band_count and speech.size == band_count
+
+Gated is Bands {
+  fn at(self, band: Size) -> Tally {
+    if band < @over_gate.size { @over_gate[band] } else { @speech[band] }
+  }
+}
+
+fn Histogram.ungated(self) -> Ungated { Ungated { bands: @bands } }
+
+fn Histogram.gated(self, gate: F64) -> Gated {
+  Gated { over_gate: @bands[..@ungated().programme(gate).bands], speech: @speech }
 }
 
 // Adds up what's measured. `quiet_speech` is the average power of any speech that's to be measured
@@ -184,7 +196,7 @@ fn Gated.measured(self, gate: F64, quiet_speech: F64?) -> Tally {
 }
 
 // Returns the least power that passes the loudness gate.
-pub fn Histogram.gate(self) -> F64 { edges[programme(@bands, loudness_gate).bands] }
+pub fn Histogram.gate(self) -> F64 { edges[@ungated().programme(loudness_gate).bands] }
 
 // Returns the measured windows' average power in dB, or none if no window was over the floor.
 pub fn Histogram.loudness(self) -> F64? {

@@ -14,6 +14,17 @@ const voice_margin_bands = 10
 // uneven voice gets up to 6 dB over its own level, so a jingle that's as loud as that still counts.
 const jingle_bands = 70
 
+// An item without its bangs and jingles. It begins at the band `top`, which is under the bangs.
+// Until the band `end_of_jingles`, one that has steady sound gives only its speech.
+data Talk { item: Gated, top: Size, end_of_jingles: Size } where top <= band_count
+
+Talk is Bands {
+  fn at(self, band: Size) -> Tally {
+    tally = @item.at(band)
+    if band < @end_of_jingles and tally.has_steady { @item.speech[band] } else { tally }
+  }
+}
+
 // Returns the average power of the quietest speech that's to be measured under the gate, if any.
 fn Gated.quietest_measured(self) -> F64? {
   spec with_sounds = @quiet_speech(Layer { top: 0, bottom: @over_gate.size })
@@ -30,8 +41,9 @@ fn Gated.quietest_measured(self) -> F64? {
   top = @end_of_bangs(voice)
 
   // Steady sound that's no louder than the voices may be a jingle, or part of the talk.
-  without_jingles = Gated { ..self, skips_steady_until: voice + jingle_bands + 1 }
-  quieter(found, quieter(@quietest_in(self, top), @quietest_in(without_jingles, top)))
+  without_bangs = Talk { item: self, top, end_of_jingles: 0 }
+  without_jingles = Talk { item: self, top, end_of_jingles: voice + jingle_bands + 1 }
+  quieter(found, quieter(without_bangs.quietest_in(), without_jingles.quietest_in()))
 }
 
 // Returns the band where the item's bangs end. `voice` is the band of its loudest voice.
@@ -44,49 +56,36 @@ fn Gated.end_of_bangs(self, voice: Size) -> Size {
   if has_bang { voice - voice_margin_bands } else { 0 }
 }
 
-// Takes `talk`, from the band `top` down, as an item of its own, and returns the power that its
-// lowest gate hangs from. Returns none unless that leaves out some sound, and the sound is brief.
-fn Gated.quietest_in(self, talk: Gated, top: Size) -> F64? {
-  require top <= band_count
-
-  spec whole_item = total_of(self, 0, band_count)
-  spec just_talk = total_of(talk, top, band_count)
+// Takes the talk as an item of its own, and returns the power that its lowest gate hangs from.
+// Returns none unless that leaves out some sound, and the sound is brief.
+fn Talk.quietest_in(self) -> F64? {
+  spec whole_item = total_of(@item, 0, band_count)
+  spec just_talk = total_of(self, @top, band_count)
   spec left_out = whole_item.steps() - just_talk.steps()
 
   claim if result is some(lowest) {
     whole_item.windows != just_talk.windows
       and not (left_out >= 400.0)
-      and @measured(0.1, lowest).windows >= 9.0 * left_out
+      and @item.measured(0.1, lowest).windows >= 9.0 * left_out
   }
 
-  (all, kept) = (@total(0, band_count), talk.total(top, band_count))
+  (all, kept) = (@item.total(0, band_count), @total(@top, band_count))
   loud_steps = all.steps() - kept.steps()
   if all.windows == kept.windows or loud_steps >= max_loud_steps { return none }
 
-  passed = talk.programme(top)
-  alone = Gated { ..talk, over_gate: talk.over_gate.first_items(passed.bands) }
+  passed = @programme(loudness_gate, @top)
   power = try quieter(
     passed.total.power / max(passed.total.windows, min_windows),
-    alone.quiet_speech(Layer { top, bottom: passed.bands }),
+    @with_gate_at(passed.bands).quiet_speech(Layer { top: @top, bottom: passed.bands }),
   )
 
-  whole = @measured(loudness_gate, power)
+  whole = @item.measured(loudness_gate, power)
   if whole.windows >= min_whole_to_loud * loud_steps { power } else { none }
 }
 
-// What would pass the loudness gate if there were only these windows, from the band `top` down.
-fn Gated.programme(self, top: Size) -> Programme {
-  require top <= band_count
-
-  claim top <= result.bands <= band_count
-
-  var total = Tally {}
-  for band in top..band_count {
-    if total.keeps_out(band, loudness_gate) { return Programme { bands: band, total } }
-    total = total.plus(@at(band))
-  }
-
-  Programme { bands: band_count, total }
+// Returns the talk with only its speech from `band` down.
+fn Talk.with_gate_at(self, band: Size) -> Talk {
+  Talk { ..self, item: Gated { ..@item, over_gate: @item.over_gate.first_items(band) } }
 }
 
 fn quieter(a: F64?, b: F64?) -> F64? {

@@ -3,15 +3,14 @@
 part of gating
 
 // The programme, given that the bands above `band` have passed the gate and add up to `total`.
-spec fn programme_from(bands: [Tally], gate: F64, band: Size, total: Tally) -> Programme {
+spec fn programme_from(bands: any Bands, gate: F64, band: Size, total: Tally) -> Programme {
   claim band <= result.bands <= max(band, band_count)
 
-  if band >= min(bands.size, band_count)
-      or edges[band] < gate * total.power / max(total.windows, min_windows) {
+  if band >= band_count or edges[band] < gate * total.power / max(total.windows, min_windows) {
     return Programme { bands: band, total }
   }
 
-  programme_from(bands, gate, band + 1, total.plus(bands[band]))
+  programme_from(bands, gate, band + 1, total.plus(bands.at(band)))
 }
 
 // Says that a power is more than 10 dB under the average of the windows above `band`, with silence
@@ -31,7 +30,7 @@ pub proof fn bands_are_even() {
 
 // The gate stops at the first band whose top is far under what's louder, and takes all above that.
 pub proof fn the_gate_is_10_db_down(histogram: Histogram) {
-  spec gate = programme(histogram.bands, loudness_gate)
+  spec gate = histogram.ungated().programme(loudness_gate)
 
   claim gate.bands == band_count or is_far_under(edges[gate.bands], histogram.bands, gate.bands)
   claim every band in 0..gate.bands { not is_far_under(edges[band], histogram.bands, band) }
@@ -44,7 +43,7 @@ proof fn gate_stops_from(bands: [Tally], top: Size) {
   require bands.size == band_count, top <= band_count
   decreases band_count - top
 
-  spec gate = programme_from(bands, loudness_gate, top, sum_of(bands, top))
+  spec gate = programme_from(Ungated { bands }, loudness_gate, top, sum_of(bands, top))
 
   claim gate.bands == band_count
     or (gate.bands < band_count and is_far_under(edges[gate.bands], bands, gate.bands))
@@ -54,16 +53,15 @@ proof fn gate_stops_from(bands: [Tally], top: Size) {
   if top < band_count { gate_stops_from(bands, top + 1) }
 }
 
-proof fn quieter_bands_are_ignored(a: [Tally], b: [Tally], gate: F64, band: Size, total: Tally) {
-  require a.size == band_count, b.size == band_count
+proof fn quieter_bands_are_ignored(a: Ungated, b: Ungated, gate: F64, band: Size, total: Tally) {
   require every i in band..min(band_count, programme_from(a, gate, band, total).bands) {
-    identical(a[i], b[i])
+    identical(a.bands[i], b.bands[i])
   }
 
   claim identical(programme_from(a, gate, band, total), programme_from(b, gate, band, total))
 
   if band < min(band_count, programme_from(a, gate, band, total).bands) {
-    quieter_bands_are_ignored(a, b, gate, band + 1, total.plus(a[band]))
+    quieter_bands_are_ignored(a, b, gate, band + 1, total.plus(a.bands[band]))
   }
 }
 
@@ -88,7 +86,7 @@ proof fn edges_fall(top: Size) {
 
 // Says that no speech has been added since `start`, and nothing over its gate.
 pub spec fn Histogram.has_only_paused_since(self, start: Histogram) -> Bool {
-  gate = programme_from(start.bands, loudness_gate, 0, Tally {})
+  gate = programme_from(start.ungated(), loudness_gate, 0, Tally {})
   identical(@speech, start.speech)
     and every i in 0..min(band_count, gate.bands) { identical(@bands[i], start.bands[i]) }
 }
@@ -105,7 +103,7 @@ pub proof fn a_quiet_window_is_a_pause(before: Histogram, after: Histogram, wind
   } by {
     gate_stops_from(start.bands, 0)
     edges_fall(min(band_of(window.power) + 1, band_count))
-    prove band_of(window.power) >= programme_from(start.bands, loudness_gate, 0, Tally {}).bands
+    prove band_of(window.power) >= programme_from(start.ungated(), loudness_gate, 0, Tally {}).bands
   }
 }
 
@@ -114,7 +112,7 @@ pub proof fn pausing_keeps_the_loudness(start: Histogram, longer: Histogram) {
 
   claim identical(longer.loudness(), start.loudness())
 
-  quieter_bands_are_ignored(start.bands, longer.bands, loudness_gate, 0, Tally {})
+  quieter_bands_are_ignored(start.ungated(), longer.ungated(), loudness_gate, 0, Tally {})
   prove identical(longer.gated(loudness_gate), start.gated(loudness_gate))
 }
 
@@ -122,12 +120,13 @@ pub proof fn pausing_keeps_the_loudness(start: Histogram, longer: Histogram) {
 // loudness.
 pub fn pauses_change_nothing(histogram: Histogram, pauses: [Window]) -> ProofOnly<Bool> {
   require every pause in pauses {
-    not pause.is_speech and band_of(pause.power) >= programme(histogram.bands, loudness_gate).bands
+    not pause.is_speech
+      and band_of(pause.power) >= histogram.ungated().programme(loudness_gate).bands
   }
 
   claim result
 
-  before = programme(histogram.bands, loudness_gate)
+  before = histogram.ungated().programme(loudness_gate)
   var longer = copy histogram
   for pause in pauses {
     invariant identical(longer.speech, histogram.speech)
@@ -138,26 +137,26 @@ pub fn pauses_change_nothing(histogram: Histogram, pauses: [Window]) -> ProofOnl
     longer.add(pause)
   }
 
-  proof quieter_bands_are_ignored(histogram.bands, longer.bands, loudness_gate, 0, Tally {})
+  proof quieter_bands_are_ignored(histogram.ungated(), longer.ungated(), loudness_gate, 0, Tally {})
   proof pausing_keeps_the_loudness(histogram, longer)
   proof_only(
-    identical(programme(longer.bands, loudness_gate), before)
+    identical(longer.ungated().programme(loudness_gate), before)
       and identical(longer.loudness(), histogram.loudness())
   )
 }
 
 // With a minute over the gate, no speech under it is measured, for the loudness or for the range.
 pub fn a_minute_is_measured_alone(histogram: Histogram) -> ProofOnly<Bool> {
-  require programme(histogram.bands, loudness_gate).total.windows >= 600.0
+  require histogram.ungated().programme(loudness_gate).total.windows >= 600.0
 
   claim result
 
-  over_gate = programme(histogram.bands, loudness_gate)
+  over_gate = histogram.ungated().programme(loudness_gate)
   gated = histogram.gated(loudness_gate)
   var total = Tally {}
   for band in 0..over_gate.bands {
     invariant identical(total, total_of(gated, 0, band))
-    invariant identical(programme_from(histogram.bands, loudness_gate, band, total), over_gate)
+    invariant identical(programme_from(histogram.ungated(), loudness_gate, band, total), over_gate)
 
     total = total.plus(histogram.bands[band])
   }

@@ -17,7 +17,7 @@ data Layer { top: Size, bottom: Size } where top <= bottom <= band_count
 
 // README.md's rule, with its own numbers. Says that a layer's loud parts are brief beside the
 // speech that's under it, as far down as the band `until`.
-spec fn Gated.is_brief_beside(self, layer: Layer, until: Size) -> Bool {
+spec fn Bands.is_brief_beside(self, layer: Layer, until: Size) -> Bool {
   speech = total_of(self, layer.bottom, until)
   end = min(layer.bottom, band_of(speech.power / speech.windows / 0.1))
   loud = total_of(self, layer.top, end)
@@ -25,24 +25,24 @@ spec fn Gated.is_brief_beside(self, layer: Layer, until: Size) -> Bool {
   steps < 400.0 and total_of(self, layer.top, until).windows >= 9.0 * steps
 }
 
-spec fn Gated.is_brief(self, layer: Layer) -> Bool {
+spec fn Bands.is_brief(self, layer: Layer) -> Bool {
   any until in layer.bottom..band_count + 1 { @is_brief_beside(layer, until) }
 }
 
-spec fn Gated.speech_under(self, layer: Layer) -> Programme {
+spec fn Bands.speech_under(self, layer: Layer) -> Programme {
   claim layer.bottom <= result.bands <= band_count
 
-  programme_from(@speech, 0.1, layer.bottom, Tally {})
+  programme_from(self, 0.1, layer.bottom, Tally {})
 }
 
-spec fn Gated.power_under(self, layer: Layer) -> F64 {
+spec fn Bands.power_under(self, layer: Layer) -> F64 {
   speech = @speech_under(layer).total
   speech.power / speech.windows
 }
 
 // Returns the average power of the quietest speech that's under brief loud parts, if any. `first`
-// is what passed the gate.
-fn Gated.quiet_speech(self, first: Layer) -> F64? {
+// is what passed the gate, and the bands under it have to hold only speech.
+fn Bands.quiet_speech(self, first: Layer) -> F64? {
   claim if total_of(self, first.top, first.bottom).windows >= 600.0 { result is none }
 
   // With under a minute over the gate, the speech just under it is enough if it meets the rule.
@@ -79,14 +79,14 @@ fn Gated.quiet_speech(self, first: Layer) -> F64? {
     }
 
     rest = @end_of_brief_loud_parts(layer) else return found
-    next = programme(@speech, loudness_gate, layer.bottom)
+    next = @programme(loudness_gate, layer.bottom)
     found = next.total.average()
     layer = Layer { top: rest, bottom: next.bands }
   }
 }
 
 // Returns the band where a layer's loud parts end, if they're brief beside the speech under them.
-fn Gated.end_of_brief_loud_parts(self, layer: Layer) -> Size? {
+fn Bands.end_of_brief_loud_parts(self, layer: Layer) -> Size? {
   spec next = @speech_under(layer)
 
   claim if next.total.windows != 0.0 and @is_brief_beside(layer, next.bands) { result is not none }
@@ -103,7 +103,7 @@ fn Gated.end_of_brief_loud_parts(self, layer: Layer) -> Size? {
     invariant until == layer.bottom
       or (next.bands > layer.bottom and not @is_brief_beside(layer, next.bands))
 
-    lower = programme(@speech, loudness_gate, until)
+    lower = @programme(loudness_gate, until)
     if lower.total.windows == 0.0 { return none }
     until = lower.bands
 

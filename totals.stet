@@ -37,11 +37,11 @@ spec fn sum_of(bands: [Tally], count: Size) -> Tally {
   sum_of(bands, count - 1).plus(bands[count - 1])
 }
 
-spec fn total_of(gated: Gated, top: Size, bottom: Size) -> Tally {
+spec fn total_of(bands: any Bands, top: Size, bottom: Size) -> Tally {
   if bottom <= top or bottom > band_count {
     Tally {}
   } else {
-    total_of(gated, top, bottom - 1).plus(gated.at(bottom - 1))
+    total_of(bands, top, bottom - 1).plus(bands.at(bottom - 1))
   }
 }
 
