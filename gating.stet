@@ -10,6 +10,8 @@ part loud_sounds, pauses, quiet_speech, totals
 
 must not panic
 
+import ./optionals { lower_of }
+
 // The bands run down from +100 dB, which no accepted audio reaches, to the floor at -70 dB.
 const top_db = 100.0
 const band_db = 0.1
@@ -79,6 +81,10 @@ fn Tally.level(self) -> F64? {
 
 // What a gate lets through: the bands from where it began down to `bands`, and their total.
 data Programme { bands: Size, total: Tally }
+
+// The power that a lower gate hangs from, so that speech under the first gate is measured too. It's
+// the average of some quiet speech, or of a talk without its jingles and bangs.
+type Anchor = distinct F64
 
 // `bands` has every window, and `speech` has those that are speech. Its size is the same however
 // long the item is.
@@ -183,16 +189,16 @@ fn Histogram.gated(self, gate: F64) -> Gated {
   Gated { over_gate: @bands[..@ungated().programme(gate).bands], speech: @speech }
 }
 
-// Adds up what's measured. `quiet_speech` is the average power of any speech that's to be measured
-// under the gate, and that has a gate of its own.
-fn Gated.measured(self, gate: F64, quiet_speech: F64?) -> Tally {
+// Adds up what's measured. That's what's over the gate, and the speech that passes a second gate
+// under any `anchor`.
+fn Gated.measured(self, gate: F64, anchor: Anchor?) -> Tally {
   claim if are_counts(@over_gate) and are_counts(@speech) {
     0.0 <= result.windows <= total_of(self, 0, band_count).windows
   }
 
   proof totals_grow(self, band_count)
-  power = quiet_speech else return @total(0, @over_gate.size)
-  @total(0, max(@over_gate.size, band_of(gate * power)))
+  power = anchor else return @total(0, @over_gate.size)
+  @total(0, max(@over_gate.size, band_of(gate * F64(power))))
 }
 
 // Returns the least power that passes the loudness gate.
@@ -201,15 +207,15 @@ pub fn Histogram.gate(self) -> F64 { edges[@ungated().programme(loudness_gate).b
 // Returns the measured windows' average power in dB, or none if no window was over the floor.
 pub fn Histogram.loudness(self) -> F64? {
   gated = @gated(loudness_gate)
-  gated.measured(loudness_gate, gated.quietest_measured()).level()
+  gated.measured(loudness_gate, gated.lowest_anchor()).level()
 }
 
 // Returns the dB between the loudest 5% and the quietest 10% of the measured windows, or none if no
 // window was over the floor. The windows `for_loudness` decide whether there's quiet speech.
 pub fn Histogram.range(self, for_loudness: Histogram) -> F64? {
   gated = @gated(range_gate)
-  quiet_speech = for_loudness.gated(loudness_gate).quietest_measured()
-  windows = gated.measured(range_gate, quiet_speech).windows
+  anchor = for_loudness.gated(loudness_gate).lowest_anchor()
+  windows = gated.measured(range_gate, anchor).windows
   if windows == 0.0 { return none }
 
   loud = gated.band_at_rank(0.05 * windows)

@@ -25,25 +25,26 @@ Talk is Bands {
   }
 }
 
-// Returns the average power of the quietest speech that's to be measured under the gate, if any.
-fn Gated.quietest_measured(self) -> F64? {
-  spec with_sounds = @quiet_speech(Layer { top: 0, bottom: @over_gate.size })
+// Judges the item as it is, and then as a talk without its loud sounds, and returns the lowest
+// anchor that's found. Returns none if nothing under the gate is to be measured.
+fn Gated.lowest_anchor(self) -> Anchor? {
+  spec with_sounds = @verdict(Layer { top: 0, bottom: @over_gate.size })
 
   claim if total_of(self, 0, @over_gate.size).windows >= 600.0 { result is none }
 
   // Judging the talk alone never loses speech that's found with the sounds in it.
-  claim if with_sounds is some(power) { result is some(quietest) and not (quietest > power) }
+  claim if with_sounds is :quiet_speech(anchor) { result is some(lowest) and not (lowest > anchor) }
 
-  if @total(0, @over_gate.size).windows >= ample_windows { return none }
+  verdict = @verdict(Layer { top: 0, bottom: @over_gate.size })
+  if verdict is :has_a_minute { return none }
 
-  found = @quiet_speech(Layer { top: 0, bottom: @over_gate.size })
-  voice = @speech.find_where(band => band.has_voice) else return found
+  voice = @speech.find_where(band => band.has_voice) else return verdict.anchor()
   top = @end_of_bangs(voice)
 
   // Steady sound that's no louder than the voices may be a jingle, or part of the talk.
   without_bangs = Talk { item: self, top, end_of_jingles: 0 }
   without_jingles = Talk { item: self, top, end_of_jingles: voice + jingle_bands + 1 }
-  quieter(found, quieter(without_bangs.quietest_in(), without_jingles.quietest_in()))
+  lower_of(verdict.anchor(), lower_of(without_bangs.judge_alone(), without_jingles.judge_alone()))
 }
 
 // Returns the band where the item's bangs end. `voice` is the band of its loudest voice.
@@ -56,9 +57,9 @@ fn Gated.end_of_bangs(self, voice: Size) -> Size {
   if has_bang { voice - voice_margin_bands } else { 0 }
 }
 
-// Takes the talk as an item of its own, and returns the power that its lowest gate hangs from.
-// Returns none unless that leaves out some sound, and the sound is brief.
-fn Talk.quietest_in(self) -> F64? {
+// Takes the talk as an item of its own, and returns the anchor of its lowest gate. Returns none
+// unless the talk leaves out some sound, and that sound is brief.
+fn Talk.judge_alone(self) -> Anchor? {
   spec whole_item = total_of(@item, 0, band_count)
   spec just_talk = total_of(self, @top, band_count)
   spec left_out = whole_item.steps() - just_talk.steps()
@@ -74,20 +75,15 @@ fn Talk.quietest_in(self) -> F64? {
   if all.windows == kept.windows or loud_steps >= max_loud_steps { return none }
 
   passed = @programme(loudness_gate, @top)
-  power = try quieter(
-    passed.total.power / max(passed.total.windows, min_windows),
-    @with_gate_at(passed.bands).quiet_speech(Layer { top: @top, bottom: passed.bands }),
-  )
+  verdict = @with_gate_at(passed.bands).verdict(Layer { top: @top, bottom: passed.bands })
+  own = Anchor(passed.total.power / max(passed.total.windows, min_windows))
+  anchor = if verdict is :quiet_speech(under) { min(own, under) } else { own }
 
-  whole = @item.measured(loudness_gate, power)
-  if whole.windows >= min_whole_to_loud * loud_steps { power } else { none }
+  whole = @item.measured(loudness_gate, anchor)
+  if whole.windows >= min_whole_to_loud * loud_steps { anchor } else { none }
 }
 
 // Returns the talk with only its speech from `band` down.
 fn Talk.with_gate_at(self, band: Size) -> Talk {
   Talk { ..self, item: Gated { ..@item, over_gate: @item.over_gate.first_items(band) } }
-}
-
-fn quieter(a: F64?, b: F64?) -> F64? {
-  if a is some(first) and b is some(second) { min(first, second) } else { a else b }
 }

@@ -162,6 +162,6 @@ pub fn a_minute_is_measured_alone(histogram: Histogram) -> ProofOnly<Bool> {
   }
 
   proof_only(
-    gated.quietest_measured() is none and identical(histogram.loudness(), over_gate.total.level())
+    gated.lowest_anchor() is none and identical(histogram.loudness(), over_gate.total.level())
   )
 }

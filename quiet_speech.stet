@@ -5,15 +5,28 @@ part of gating
 // An item that has a minute over the gate is measured by that alone.
 const ample_windows = 600.0
 
-// The loud parts have to be under 40 s, with eight times as long of speech. The engineer asks for
-// 30 s and ten times. The rest is room for counting in whole steps, which lengthens each bang, and
-// for the start of each phrase, which isn't yet known to be speech.
+// The loud parts have to be under 40 s, and the rest eight times as long, so the whole is nine
+// times. The rest is the speech under the gate and whatever else passed the gate, even music. The
+// engineer asks for 30 s and ten times. The margin is for counting in whole steps, which lengthens
+// each bang, and for the start of each phrase, which isn't yet known to be speech.
 const max_loud_steps = 400.0
 const min_whole_to_loud = 9.0
 
 // The gate starts again where it stopped, on speech alone, and so sorts what's under it into
 // layers. What passed it at first is the top layer. This has the bands from `top` until `bottom`.
 data Layer { top: Size, bottom: Size } where top <= bottom <= band_count
+
+// What the rule for quiet speech says of an item, or of a talk that's judged alone.
+type Verdict =
+  // So much passed the gate that it's measured alone.
+  | has_a_minute
+  | no_quiet_speech
+  // This is the average of the quietest speech that's under brief loud parts.
+  | quiet_speech(Anchor)
+
+fn Verdict.anchor(self) -> Anchor? {
+  if self is :quiet_speech(anchor) { anchor } else { none }
+}
 
 // README.md's rule, with its own numbers. Says that a layer's loud parts are brief beside the
 // speech that's under it, as far down as the band `until`.
@@ -35,52 +48,54 @@ spec fn Bands.speech_under(self, layer: Layer) -> Programme {
   programme_from(self, 0.1, layer.bottom, Tally {})
 }
 
-spec fn Bands.power_under(self, layer: Layer) -> F64 {
+spec fn Bands.average_under(self, layer: Layer) -> Anchor {
   speech = @speech_under(layer).total
-  speech.power / speech.windows
+  Anchor(speech.power / speech.windows)
 }
 
-// Returns the average power of the quietest speech that's under brief loud parts, if any. `first`
-// is what passed the gate, and the bands under it have to hold only speech.
-fn Bands.quiet_speech(self, first: Layer) -> F64? {
-  claim if total_of(self, first.top, first.bottom).windows >= 600.0 { result is none }
+// Applies the rule for quiet speech. `first` is what passed the gate, and the bands under it have
+// to hold only speech.
+fn Bands.verdict(self, first: Layer) -> Verdict {
+  claim (result is :has_a_minute) == (total_of(self, first.top, first.bottom).windows >= 600.0)
 
   // With under a minute over the gate, the speech just under it is enough if it meets the rule.
   claim if total_of(self, first.top, first.bottom).windows < 600.0
       and @speech_under(first).total.windows != 0.0
       and @is_brief_beside(first, @speech_under(first).bands) {
-    result is not none
+    result is :quiet_speech(_)
   }
 
   // Nothing is found unless what passed the gate meets the rule, and what's found is a layer.
-  claim result is none or @is_brief(first)
-  claim result is none or any layer: Layer { identical(result, some(@power_under(layer))) }
+  claim if result is :quiet_speech(anchor) {
+    @is_brief(first) and any layer: Layer { identical(anchor, @average_under(layer)) }
+  }
 
   // If the speech just under the gate isn't brief itself, whatever is under that is a pause.
   spec is_long = every top in 0..first.bottom + 1 {
     not @is_brief(Layer { top, bottom: @speech_under(first).bands })
   }
 
-  claim if is_long {
-    result is none or identical(result, some(@power_under(first)))
-  }
+  claim if is_long and result is :quiet_speech(anchor) { identical(anchor, @average_under(first)) }
 
-  if @total(first.top, first.bottom).windows >= ample_windows { return none }
+  if @total(first.top, first.bottom).windows >= ample_windows { return :has_a_minute }
 
   // Brief loud parts get the next layer measured. What's left is then judged without them, so that
   // a jingle's length is never added to a host's.
-  var found: F64? = none, layer = first
+  var found = Verdict.no_quiet_speech, layer = first
   loop {
     decreases band_count - layer.bottom
-    invariant if found is none { layer == first } else { @is_brief(first) }
-    invariant found is none or any above: Layer { identical(found, some(@power_under(above))) }
-    invariant if is_long and found is not none {
-      identical(found, some(@power_under(first))) and not @is_brief(layer)
+    invariant found is :quiet_speech(_) or (found is :no_quiet_speech and layer == first)
+    invariant if found is :quiet_speech(anchor) {
+      @is_brief(first) and any above: Layer { identical(anchor, @average_under(above)) }
+    }
+
+    invariant if is_long and found is :quiet_speech(anchor) {
+      identical(anchor, @average_under(first)) and not @is_brief(layer)
     }
 
     rest = @end_of_brief_loud_parts(layer) else return found
     next = @programme(loudness_gate, layer.bottom)
-    found = next.total.average()
+    found = :quiet_speech(Anchor(next.total.average()))
     layer = Layer { top: rest, bottom: next.bands }
   }
 }

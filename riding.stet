@@ -12,6 +12,7 @@ import ./notches {
   Count, Notch, count_up_to, fewer_notches_fit, gain_of, is_in_notches, is_nearest, max_notch,
   nearest_count, under_the_nearest,
 }
+import ./optionals { lower_of }
 import ./reading { Reading }
 
 // A level within this many dB of the target is left alone.
@@ -211,10 +212,6 @@ fn with_pauses_filled(wants: [F64?], base: F64) -> List<F64> {
   }
 
   filled
-}
-
-fn lower_of(a: F64?, b: F64?) -> F64? {
-  if a is some(first) and b is some(second) { min(first, second) } else { a else b }
 }
 
 // The gain slides through a second, so both of its ends have to leave room for its peak.
