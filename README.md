@@ -401,7 +401,7 @@ These allow up to 1e-8 dB for rounding. What's only tested of a ride is only tes
 - Cutting a block of valid samples in two, anywhere, leaves exactly the same meter, and so any
   chopping does. That includes what it keeps for a ride.
 
-**Pauses** (pauses.stet, long_pause.stet)
+**Pauses** (gate_rule.stet, pauses.stet, long_pause.stet)
 - The loudness gate stops at the first band that's more than 10 dB under the average of the louder
   windows, with silence making those up to 20 s.
 - Once a meter is in a pause, its loudness stays exactly the same for as long as that goes on. The
@@ -412,7 +412,7 @@ speech does. A pause's edges, its effect on the range, and which sounds make tho
 tested. Some background does make them, such as far-off talk, crackle or a throbbing hum, and the proof
 says nothing about a pause that's filled with that.
 
-**Quiet speech** (windows.stet, quiet_speech.stet, pauses.stet)
+**Quiet speech** (windows.stet, quiet_speech.stet, loud_sounds.stet)
 - Each step's 400 ms and 3 s windows are counted once, with their average power, and as speech
   exactly when the level jumps as "Speech" above says. A 3 s window is speech if any 400 ms window in
   it is. How samples become the steps' powers and held powers is only tested.

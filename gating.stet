@@ -6,7 +6,7 @@
 // Speech that a short loud part leaves under the gate is found by quiet_speech.stet and
 // loud_sounds.stet.
 
-part loud_sounds, pauses, quiet_speech, totals
+part gate_rule, loud_sounds, pauses, quiet_speech, totals
 
 must not panic
 

@@ -1,4 +1,4 @@
-// The proof that a meter's loudness stays the same for as long as a pause goes on.
+// The proof that a meter's gate and loudness stay the same for as long as a pause goes on.
 
 part of loudness
 
@@ -19,8 +19,8 @@ proof fn only_pauses(meter: Meter, samples: [F32]) {
   if not samples.is_empty() { only_pauses(meter, samples[..samples.size - 1]) }
 }
 
-// However long a pause goes on, the loudness stays just as it was. So the gain never takes what
-// came before the pause over the target.
+// However long a pause goes on, the gate and the loudness stay just as they were. So the gain never
+// takes what came before the pause over the target.
 pub fn a_pause_turns_nothing_up(meter: Meter, pause: [F32], goal: Goal) -> ProofOnly<Bool> {
   claim if succeeds and is_pause(meter, pause) { result }
 
@@ -28,6 +28,7 @@ pub fn a_pause_turns_nothing_up(meter: Meter, pause: [F32], goal: Goal) -> Proof
   longer.add(pause)
   (before, after) = (meter.reading(), longer.reading())
   spec is_same = identical(after.loudness, before.loudness)
+    and identical(longer.windows.for_loudness.gate(), meter.windows.for_loudness.gate())
   prove if is_pause(meter, pause) { is_same } by {
     only_pauses(meter, pause)
     pausing_keeps_the_loudness(meter.windows.for_loudness, longer.windows.for_loudness)

@@ -132,3 +132,24 @@ fn Bands.end_of_brief_loud_parts(self, layer: Layer) -> Size? {
     }
   }
 }
+
+// With a minute over the gate, no speech under it is measured, for the loudness or for the range.
+pub fn a_minute_is_measured_alone(histogram: Histogram) -> ProofOnly<Bool> {
+  require histogram.ungated().programme(loudness_gate).total.windows >= 600.0
+
+  claim result
+
+  over_gate = histogram.ungated().programme(loudness_gate)
+  gated = histogram.gated(loudness_gate)
+  var total = Tally {}
+  for band in 0..over_gate.bands {
+    invariant identical(total, total_of(gated, 0, band))
+    invariant identical(programme_from(histogram.ungated(), loudness_gate, band, total), over_gate)
+
+    total = total.plus(histogram.bands[band])
+  }
+
+  proof_only(
+    gated.lowest_anchor() is none and identical(histogram.loudness(), over_gate.total.level())
+  )
+}
