@@ -55,7 +55,11 @@ pub fn notched_points_for(
   claim if is_ridden {
     every at, point in points_for(reading, marks, goal, reach) {
       is_nearest(result[at].gain, point.gain, notch)
-        or result[at].gain > limits_of(marks, base_gain, goal, reach)[at] - notch
+        or is_at_limit(
+          result[at].gain,
+          limits_for(wants_of(marks, base_gain, goal.target, reach), marks, goal)[at],
+          notch,
+        )
         or (at > 0 and is_full_move(result[at - 1].gain, result[at].gain, notch))
         or (at + 1 < result.size and is_full_move(result[at + 1].gain, result[at].gain, notch))
     }
@@ -77,19 +81,23 @@ pub fn notched_points_for(
     every point in result { point.gain == single.gain and point.over_target is none }
   }
 
-  loudness = reading.loudness else return unridden(reading, marks.size, goal, notch)
-  if loudness < min_loudness_to_turn_up { return unridden(reading, marks.size, goal, notch) }
-
-  exact = points_for(reading, marks, goal, reach)
-  limits = limits_of(marks, goal.target - loudness, goal, reach)
-  prove if is_ridden { (goal.target - loudness).abs() <= 1100.0 }
+  base = base_if_ridden(reading, goal) else return all_pauses(
+    marks.size,
+    single_gain(reading, goal).notched(reading, goal, notch).gain,
+  )
+  wants = wants_of(marks, base, goal.target, reach)
+  limits = limits_for(wants, marks, goal)
+  exact = lowered_to_fit(wants, marks, goal)
+  prove if is_ridden { base.abs() <= 1100.0 }
+  prove if is_ridden { are_gains(wants) }
+  prove if is_ridden { are_limits(limits) and are_gains(exact) }
   prove if is_ridden {
-    are_gains(limits) and every point in exact { point.gain.abs() <= 2000.0 }
+    every at, point in points_for(reading, marks, goal, reach) { identical(point.gain, exact[at]) }
   }
 
   gains = notched_gains(exact, limits, notch)
   prove if is_ridden {
-    every at, gain in gains { gain - 1e-9 <= limits[at] }
+    every at, gain in gains { fits(gain, limits[at]) }
   }
 
   prove every at, mark in marks {
@@ -104,106 +112,97 @@ pub fn notched_points_for(
     margin_covers_rounding(marks[at - 1].peak else 0.0, gains[at], goal)
   }
 
-  List.filled_by(marks.size, at => marks[at].point_with(gains[at], goal))
+  points_with(gains, marks, goal)
 }
 
-// Returns the highest that a notch may take each point's gain.
-fn limits_of(marks: [Mark], base: F64, goal: Goal, reach: F64) -> List<F64> {
-  spec is_good = are_levels(marks)
-    and base.abs() <= 1100.0
-    and -70.0 <= goal.target <= 0.0
-    and -70.0 <= goal.ceiling <= 0.0
-    and 0.0 <= reach <= 30.0
+// Returns the highest that a notch may take each point's gain, or none where nothing limits it.
+fn limits_for(wants: [F64], marks: [Mark], goal: Goal) -> List<F64?> {
+  require wants.size == marks.size
+
+  spec is_good = are_gains(wants) and are_levels(marks) and -70.0 <= goal.ceiling <= 0.0
 
   claim result.size == marks.size
-  claim if is_good { are_gains(result) }
-  claim every at, want in wants_of(marks, base, goal.target, reach) {
+  claim if is_good { are_limits(result) }
+
+  // A pause's limit is what it wants. Any other point is limited only by a peak beside it.
+  claim every at, want in wants {
     if marks[at].level is none and marks.any(mark => mark.level is not none) {
-      identical(result[at], capped(want, marks, at, goal))
+      identical(result[at], some(capped(want, marks, at, goal)))
+    } else if marks[at].peak is none and (at == 0 or marks[at - 1].peak is none) {
+      result[at] is none
     } else {
-      identical(result[at], capped(want + 3.0, marks, at, goal))
+      result[at] is some(limit)
+        and (not is_good or limit == capped(F64.infinity(), marks, at, goal))
     }
   }
 
   claim if is_good {
     every at, mark in marks {
       if mark.peak is some(peak) {
-        result[at] <= goal.ceiling - 0.01 - peak
-          and (at + 1 == marks.size or result[at + 1] <= goal.ceiling - 0.01 - peak)
+        is_at_most(result[at], goal.ceiling - 0.01 - peak)
+          and (at + 1 == marks.size or is_at_most(result[at + 1], goal.ceiling - 0.01 - peak))
       }
     }
   }
 
-  claim if is_good {
-    every at in 0..marks.size {
-      every side, mark in marks {
-        if marks[at].level is none and mark.level is some(level) and only_pauses(marks, at, side) {
-          result[at] <= wanted(level, base, goal.target, reach)
-        }
-      }
+  claim if is_good and marks.any(mark => mark.level is not none) {
+    every at, mark in marks {
+      if mark.level is none { is_at_most(result[at], wants[at]) }
     }
   }
 
-  wants = wants_of(marks, base, goal.target, reach)
-
-  // A pause is held to what the programme beside it wants. Any other point has room to round up.
   has_programme = marks.any(mark => mark.level is not none)
-  var limits = List.filled_by(marks.size, at => if has_programme and marks[at].level is none {
-    wants[at]
-  } else {
-    wants[at] + max_notch
+  List.filled_by(marks.size, at => {
+    // A pause is held to what the programme beside it wants. Any other point may round up.
+    for_pause = if has_programme and marks[at].level is none { some(wants[at]) } else { none }
+    lower_of(for_pause, most_gain_at(marks, at, goal))
   })
-
-  prove if is_good { are_gains(limits) }
-  keep_under_ceiling(edit limits, marks, goal)
-  limits
 }
 
-fn notched_gains(exact: [Point], limits: [F64], notch: Notch) -> List<F64> {
+fn notched_gains(exact: [F64], limits: [F64?], notch: Notch) -> List<F64> {
   require exact.size == limits.size
 
-  spec is_good = are_gains(limits) and every point in exact { point.gain.abs() <= 2000.0 }
+  spec is_good = are_limits(limits) and are_gains(exact)
 
   claim result.size == exact.size
   claim every gain in result { is_in_notches(gain, notch) }
   claim every at in 1..result.size { (result[at] - result[at - 1]).abs() <= 3.0 + 1e-9 }
   claim if is_good {
-    every at, gain in result { gain - 1e-9 <= limits[at] }
+    every at, gain in result { fits(gain, limits[at]) }
+  }
+
+  claim if is_good {
+    every at, gain in result { is_nearest(gain, exact[at], notch) or gain < exact[at] }
   }
 
   claim if is_good {
     every at, gain in result {
-      is_nearest(gain, exact[at].gain, notch) or gain < exact[at].gain
-    }
-  }
-
-  claim if is_good {
-    every at, gain in result {
-      is_nearest(gain, exact[at].gain, notch)
-        or gain > limits[at] - notch
+      is_nearest(gain, exact[at], notch)
+        or is_at_limit(gain, limits[at], notch)
         or (at > 0 and is_full_move(result[at - 1], gain, notch))
         or (at + 1 < result.size and is_full_move(result[at + 1], gain, notch))
     }
   }
 
-  var counts: List<Count> = List.filled_by(
-    exact.size,
-    at => min(nearest_count(exact[at].gain, notch), count_up_to(limits[at], notch)),
-  )
+  var counts: List<Count> = List.filled_by(exact.size, at => {
+    nearest = nearest_count(exact[at], notch)
+    if limits[at] is some(limit) { min(nearest, count_up_to(limit, notch)) } else { nearest }
+  })
+
   most = count_up_to(max_move, notch)
   limit_notched_moves(edit counts, most)
   gains = counts.map(count => gain_of(count, notch))
 
   prove every at in 0..gains.size {
-    if is_good { gains[at] - 1e-9 <= limits[at] }
+    if is_good { fits(gains[at], limits[at]) }
   } by {
-    fewer_notches_fit(counts[at], limits[at], notch)
+    fewer_notches_fit(counts[at], limits[at] else 0.0, notch)
   }
 
   prove every at in 0..gains.size {
-    if is_good and counts[at] < nearest_count(exact[at].gain, notch) { gains[at] < exact[at].gain }
+    if is_good and counts[at] < nearest_count(exact[at], notch) { gains[at] < exact[at] }
   } by {
-    under_the_nearest(counts[at], exact[at].gain, notch)
+    under_the_nearest(counts[at], exact[at], notch)
   }
 
   prove every at in 1..gains.size {
@@ -256,6 +255,22 @@ fn limit_notched_moves(edit counts: [Count], most: Count) {
 
     counts[at - 1] = min(counts[at - 1], counts[at] + most)
   }
+}
+
+spec fn are_limits(limits: [F64?]) -> Bool {
+  every limit in limits { (limit else 0.0).abs() <= 2000.0 }
+}
+
+spec fn is_at_most(limit: F64?, most: F64) -> Bool { limit is some(gain) and gain <= most }
+
+// Says that a gain is within any limit, apart from rounding.
+spec fn fits(gain: F64, limit: F64?) -> Bool {
+  if limit is some(most) { gain - 1e-9 <= most } else { true }
+}
+
+// Says that one more notch would take a gain past its limit.
+spec fn is_at_limit(gain: F64, limit: F64?, notch: F64) -> Bool {
+  limit is some(most) and gain > most - notch
 }
 
 // Says that one more notch would take a rise past 3 dB.

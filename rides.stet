@@ -80,8 +80,8 @@ export fn Meter.notched_ride(self, goal: Goal, reach: F64, notch: F64) -> Ride f
   }
 
   timeline = @timeline_for(goal, reach)
-  size = Notch.of(notch) else fail :notch
-  points = notched_points_for(@reading(), @marks(timeline), goal, reach, size)
+  good_notch = Notch.of(notch) else fail :notch
+  points = notched_points_for(@reading(), @marks(timeline), goal, reach, good_notch)
   Ride { frames_apart: @frames_apart(), points }
 }
 

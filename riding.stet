@@ -9,8 +9,8 @@ import ./gain {
   suggest_gain, suggest_notched_gain,
 }
 import ./notches {
-  Count, Notch, count_up_to, fewer_notches_fit, gain_of, is_in_notches, is_nearest, max_notch,
-  nearest_count, under_the_nearest,
+  Count, Notch, count_up_to, fewer_notches_fit, gain_of, is_in_notches, is_nearest, nearest_count,
+  under_the_nearest,
 }
 import ./optionals { lower_of }
 import ./reading { Reading }
@@ -96,16 +96,12 @@ pub fn points_for(reading: Reading, marks: [Mark], goal: Goal, reach: F64) -> Li
     every point in result { point.gain == single.gain and point.over_target is none }
   }
 
-  loudness = reading.loudness else return unridden(reading, marks.size, goal)
-  if loudness < min_loudness_to_turn_up { return unridden(reading, marks.size, goal) }
-
-  base = goal.target - loudness
+  base = base_if_ridden(reading, goal)
+    else return all_pauses(marks.size, single_gain(reading, goal).gain)
   prove if is_ridden { base.abs() <= 1100.0 }
-  var gains = wants_of(marks, base, goal.target, reach)
-  spec wants = gains
-  prove if is_ridden { are_gains(gains) }
-  keep_under_ceiling(edit gains, marks, goal)
-  limit_moves(edit gains)
+  wants = wants_of(marks, base, goal.target, reach)
+  prove if is_ridden { are_gains(wants) }
+  gains = lowered_to_fit(wants, marks, goal)
   prove if is_ridden {
     every at, gain in gains { gain <= wants[at] }
   }
@@ -114,16 +110,35 @@ pub fn points_for(reading: Reading, marks: [Mark], goal: Goal, reach: F64) -> Li
     every at in 1..gains.size { (gains[at] - gains[at - 1]).abs() <= 3.0 + 1e-9 }
   }
 
-  List.filled_by(marks.size, at => marks[at].point_with(gains[at], goal))
+  points_with(gains, marks, goal)
 }
 
-fn Mark.point_with(self, gain: F64, goal: Goal) -> Point {
-  Point { gain, over_target: @level.map(level => level + gain - goal.target) }
+// Lowers what the points want, as far as the ceiling and their neighbors need.
+fn lowered_to_fit(wants: [F64], marks: [Mark], goal: Goal) -> List<F64> {
+  require wants.size == marks.size
+
+  var gains = copy wants
+  keep_under_ceiling(edit gains, marks, goal)
+  limit_moves(edit gains)
+  gains
 }
 
-fn unridden(reading: Reading, points: Size, goal: Goal, notch: Notch? = none) -> List<Point> {
-  single = single_gain(reading, goal)
-  gain = if notch is some(size) { single.notched(reading, goal, size).gain } else { single.gain }
+fn points_with(gains: [F64], marks: [Mark], goal: Goal) -> List<Point> {
+  require gains.size == marks.size
+
+  List.filled_by(marks.size, at => Point {
+    gain: gains[at],
+    over_target: marks[at].level.map(level => level + gains[at] - goal.target),
+  })
+}
+
+// Returns the base gain, or none for an item that isn't ridden because it may be a dead input.
+fn base_if_ridden(reading: Reading, goal: Goal) -> F64? {
+  loudness = try reading.loudness
+  if loudness < min_loudness_to_turn_up { none } else { goal.target - loudness }
+}
+
+fn all_pauses(points: Size, gain: F64) -> List<Point> {
   List.filled(points, Point { gain, over_target: none })
 }
 
@@ -214,7 +229,6 @@ fn with_pauses_filled(wants: [F64?], base: F64) -> List<F64> {
   filled
 }
 
-// The gain slides through a second, so both of its ends have to leave room for its peak.
 fn keep_under_ceiling(edit gains: [F64], marks: [Mark], goal: Goal) {
   require gains.size == marks.size
 
@@ -235,17 +249,28 @@ fn keep_under_ceiling(edit gains: [F64], marks: [Mark], goal: Goal) {
 
   claim every at, gain in gains { identical(gain, capped((old gains)[at], marks, at, goal)) }
 
-  for at, mark in marks {
+  for at in 0..gains.size {
     invariant every i in 0..at { identical(gains[i], capped((old gains)[i], marks, i, goal)) }
+    invariant every i in at..gains.size { identical(gains[i], (old gains)[i]) }
 
-    invariant at == marks.size
-      or identical(gains[at], capped_by((old gains)[at], marks, at - 1, goal))
-    invariant every i in at + 1..gains.size { identical(gains[i], (old gains)[i]) }
-
-    allowed = goal.most_gain_for(mark.peak else continue)
-    gains[at] = min(gains[at], allowed)
-    if at + 1 < gains.size { gains[at + 1] = min(gains[at + 1], allowed) }
+    if most_gain_at(marks, at, goal) is some(most) { gains[at] = min(gains[at], most) }
   }
+}
+
+// Returns the most gain that the ceiling allows at a point, or none if it's silent on both sides.
+// The gain slides through a second, so both of its ends have to leave room for its peak.
+fn most_gain_at(marks: [Mark], at: Size, goal: Goal) -> F64? {
+  require at < marks.size
+
+  claim if are_levels(marks) and -70.0 <= goal.ceiling <= 0.0 and result is some(most) {
+    most.abs() <= 2000.0
+  }
+
+  before = if at > 0 { marks[at - 1].peak } else { none }
+  lower_of(
+    before.map(peak => goal.most_gain_for(peak)),
+    marks[at].peak.map(peak => goal.most_gain_for(peak)),
+  )
 }
 
 // This only ever lowers a gain, so the ceiling and the pauses are still safe afterward.
