@@ -139,8 +139,15 @@ pub fn single_gain(reading: Reading, goal: Goal) -> Suggestion {
 
 pub fn Goal.most_gain_for(self, peak: F64) -> F64 { @ceiling - ceiling_margin - peak }
 
-// The claims have their own limit, so that a slip in is_possible can't change them too.
+// The claims have their own bounds, so that a slip in is_possible or is_setting can't change them
+// too. Within those, a float's rounding is far less than the 1e-9 dB that they allow for it.
 pub spec fn is_level_or_none(level: F64?) -> Bool { -1000.0 <= (level else 0.0) <= 1000.0 }
+
+pub spec fn is_good_setting(level: F64) -> Bool { -70.0 <= level <= 0.0 }
+
+// A single gain or a ride's base is a setting less a level, and perhaps the ceiling's margin. So
+// it's within 70 + 1000 + 0.01 dB of 0, and 1100 is a round figure over that.
+pub spec fn is_single_gain(gain: F64) -> Bool { gain.abs() <= 1100.0 }
 
 // Nothing under -70 dB is measured, and a setting over full scale has probably lost its minus sign.
 pub fn is_setting(level: F64) -> Bool { -70.0 <= level <= 0.0 }

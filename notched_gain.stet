@@ -62,7 +62,7 @@ export fn suggest_notched_gain(reading: Reading, goal: Goal, notch: F64) -> Notc
   }
 
   exact = suggest_gain(reading, goal)
-  prove exact.gain.abs() <= 1100.0
+  prove is_single_gain(exact.gain)
   prove if exact.outcome is :short_of_target(_) and reading.loudness is some(level) {
     reading.peak is some(peak) and goal.most_gain_for(peak) <= goal.target - level
   }
@@ -82,7 +82,7 @@ spec fn is_at_the_top(gain: F64, reading: Reading, goal: Goal, notch: F64) -> Bo
 // `self` is the suggestion for this reading and goal.
 pub fn Suggestion.notched(self, reading: Reading, goal: Goal, notch: Notch) -> NotchedSuggestion {
   spec is_good =
-    @gain.abs() <= 1100.0 and is_level_or_none(reading.peak) and -70.0 <= goal.ceiling <= 0.0
+    is_single_gain(@gain) and is_level_or_none(reading.peak) and is_good_setting(goal.ceiling)
   spec is_held = reading.peak is some(level)
     and count_up_to(goal.most_gain_for(level), notch) < nearest_count(@gain, notch)
 
@@ -100,7 +100,7 @@ pub fn Suggestion.notched(self, reading: Reading, goal: Goal, notch: Notch) -> N
 
   // A gain that's no higher than the target needs leaves just the shortfall that it's said to.
   claim if is_good
-      and -70.0 <= goal.target <= 0.0
+      and is_good_setting(goal.target)
       and reading.loudness is some(level)
       and level.abs() <= 1000.0
       and result.gain - 1e-9 <= goal.target - level
@@ -133,7 +133,7 @@ pub fn Suggestion.notched(self, reading: Reading, goal: Goal, notch: Notch) -> N
 
 pub proof fn margin_covers_rounding(peak: F64, gain: F64, goal: Goal) {
   claim if peak.abs() <= 1000.0
-      and -70.0 <= goal.ceiling <= 0.0
+      and is_good_setting(goal.ceiling)
       and gain - 1e-9 <= goal.ceiling - 0.01 - peak {
     peak + gain <= goal.ceiling - 0.009
   }

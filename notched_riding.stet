@@ -81,15 +81,15 @@ pub fn notched_points_for(
     every point in result { point.gain == single.gain and point.over_target is none }
   }
 
-  base = base_if_ridden(reading, goal) else return all_pauses(
-    marks.size,
-    single_gain(reading, goal).notched(reading, goal, notch).gain,
-  )
+  base = base_if_ridden(reading, goal) else {
+    single = single_gain(reading, goal).notched(reading, goal, notch)
+    return all_pauses(marks.size, single.gain)
+  }
+
   wants = wants_of(marks, base, goal.target, reach)
   limits = limits_for(wants, marks, goal)
   exact = lowered_to_fit(wants, marks, goal)
-  prove if is_ridden { base.abs() <= 1100.0 }
-  prove if is_ridden { are_gains(wants) }
+  prove if is_ridden { is_single_gain(base) }
   prove if is_ridden { are_limits(limits) and are_gains(exact) }
   prove if is_ridden {
     every at, point in points_for(reading, marks, goal, reach) { identical(point.gain, exact[at]) }
@@ -119,7 +119,7 @@ pub fn notched_points_for(
 fn limits_for(wants: [F64], marks: [Mark], goal: Goal) -> List<F64?> {
   require wants.size == marks.size
 
-  spec is_good = are_gains(wants) and are_levels(marks) and -70.0 <= goal.ceiling <= 0.0
+  spec is_good = are_gains(wants) and can_cap(marks, goal)
 
   claim result.size == marks.size
   claim if is_good { are_limits(result) }
@@ -258,7 +258,7 @@ fn limit_notched_moves(edit counts: [Count], most: Count) {
 }
 
 spec fn are_limits(limits: [F64?]) -> Bool {
-  every limit in limits { (limit else 0.0).abs() <= 2000.0 }
+  every limit in limits { is_gain(limit else 0.0) }
 }
 
 spec fn is_at_most(limit: F64?, most: F64) -> Bool { limit is some(gain) and gain <= most }

@@ -5,10 +5,21 @@ part of riding
 // The claims are for settings that aren't refused, and for levels that a meter could give.
 spec fn can_ride(loudness: F64, marks: [Mark], goal: Goal, reach: F64) -> Bool {
   -50.0 <= loudness <= 1000.0
-    and -70.0 <= goal.target <= 0.0
-    and -70.0 <= goal.ceiling <= 0.0
-    and 0.0 <= reach <= 30.0
-    and are_levels(marks)
+    and is_good_setting(goal.target)
+    and is_reach(reach)
+    and can_cap(marks, goal)
+}
+
+spec fn is_reach(reach: F64) -> Bool { 0.0 <= reach <= 30.0 }
+
+// What has to hold to work out what a point wants.
+spec fn can_want(base: F64, target: F64, reach: F64) -> Bool {
+  is_single_gain(base) and is_good_setting(target) and is_reach(reach)
+}
+
+// What has to hold to keep gains under the ceiling.
+spec fn can_cap(marks: [Mark], goal: Goal) -> Bool {
+  are_levels(marks) and is_good_setting(goal.ceiling)
 }
 
 spec fn are_levels(marks: [Mark]) -> Bool {
@@ -22,8 +33,12 @@ spec fn only_pauses(marks: [Mark], from: Int, to: Int) -> Bool {
   }
 }
 
+// A point's gain is within the reach of a single gain, so this bound has plenty of room. It's the
+// one that notches.stet counts up to.
+spec fn is_gain(gain: F64) -> Bool { gain.abs() <= 2000.0 }
+
 spec fn are_gains(gains: [F64]) -> Bool {
-  every gain in gains { gain.abs() <= 2000.0 }
+  every gain in gains { is_gain(gain) }
 }
 
 // The last want that's before the point `end`.

@@ -5,8 +5,8 @@ part notched_riding, ride_terms
 must not panic
 
 import ./gain {
-  Goal, is_level_or_none, margin_covers_rounding, min_loudness_to_turn_up, single_gain,
-  suggest_gain, suggest_notched_gain,
+  Goal, is_good_setting, is_level_or_none, is_single_gain, margin_covers_rounding,
+  min_loudness_to_turn_up, single_gain, suggest_gain, suggest_notched_gain,
 }
 import ./notches {
   Count, Notch, count_up_to, fewer_notches_fit, gain_of, is_in_notches, is_nearest, nearest_count,
@@ -68,9 +68,7 @@ pub fn points_for(reading: Reading, marks: [Mark], goal: Goal, reach: F64) -> Li
   }
 
   claim if is_ridden {
-    every point in result {
-      point.gain <= base_gain + reach and point.gain.abs() <= 2000.0
-    }
+    every point in result { point.gain <= base_gain + reach and is_gain(point.gain) }
   }
 
   // Only a peak or a neighbor leaves a point with less than it wants.
@@ -98,9 +96,8 @@ pub fn points_for(reading: Reading, marks: [Mark], goal: Goal, reach: F64) -> Li
 
   base = base_if_ridden(reading, goal)
     else return all_pauses(marks.size, single_gain(reading, goal).gain)
-  prove if is_ridden { base.abs() <= 1100.0 }
+  prove if is_ridden { is_single_gain(base) }
   wants = wants_of(marks, base, goal.target, reach)
-  prove if is_ridden { are_gains(wants) }
   gains = lowered_to_fit(wants, marks, goal)
   prove if is_ridden {
     every at, gain in gains { gain <= wants[at] }
@@ -108,6 +105,11 @@ pub fn points_for(reading: Reading, marks: [Mark], goal: Goal, reach: F64) -> Li
 
   prove if is_ridden {
     every at in 1..gains.size { (gains[at] - gains[at - 1]).abs() <= 3.0 + 1e-9 }
+  }
+
+  // Without this step, the proof about the ceiling needs a much longer search.
+  prove every at in 1..marks.size {
+    if is_ridden and marks[at - 1].peak is some(peak) { peak + gains[at] <= goal.ceiling - 0.009 }
   }
 
   points_with(gains, marks, goal)
@@ -143,8 +145,7 @@ fn all_pauses(points: Size, gain: F64) -> List<Point> {
 }
 
 fn wants_of(marks: [Mark], base: F64, target: F64, reach: F64) -> List<F64> {
-  spec is_good =
-    are_levels(marks) and base.abs() <= 1100.0 and -70.0 <= target <= 0.0 and 0.0 <= reach <= 30.0
+  spec is_good = are_levels(marks) and can_want(base, target, reach)
 
   claim result.size == marks.size
   claim if is_good {
@@ -156,6 +157,8 @@ fn wants_of(marks: [Mark], base: F64, target: F64, reach: F64) -> List<F64> {
   claim if is_good {
     every want in result { base - reach <= want <= base + reach }
   }
+
+  claim if is_good { are_gains(result) }
 
   claim if is_good {
     every at in 0..marks.size {
@@ -180,10 +183,7 @@ fn wants_of(marks: [Mark], base: F64, target: F64, reach: F64) -> List<F64> {
 
 // Returns the gain that a point wants, if it isn't a pause.
 fn wanted(level: F64, base: F64, target: F64, reach: F64) -> F64 {
-  spec is_good = level.abs() <= 1000.0
-    and base.abs() <= 1100.0
-    and -70.0 <= target <= 0.0
-    and 0.0 <= reach <= 30.0
+  spec is_good = is_level_or_none(level) and can_want(base, target, reach)
   spec over = level + result - target
 
   claim if is_good { base - reach <= result <= base + reach }
@@ -232,7 +232,7 @@ fn with_pauses_filled(wants: [F64?], base: F64) -> List<F64> {
 fn keep_under_ceiling(edit gains: [F64], marks: [Mark], goal: Goal) {
   require gains.size == marks.size
 
-  spec is_good = are_gains(old gains) and are_levels(marks) and -70.0 <= goal.ceiling <= 0.0
+  spec is_good = are_gains(old gains) and can_cap(marks, goal)
 
   claim if is_good {
     are_gains(gains) and every at, gain in gains { gain <= (old gains)[at] }
@@ -262,9 +262,7 @@ fn keep_under_ceiling(edit gains: [F64], marks: [Mark], goal: Goal) {
 fn most_gain_at(marks: [Mark], at: Size, goal: Goal) -> F64? {
   require at < marks.size
 
-  claim if are_levels(marks) and -70.0 <= goal.ceiling <= 0.0 and result is some(most) {
-    most.abs() <= 2000.0
-  }
+  claim if can_cap(marks, goal) and result is some(most) { is_gain(most) }
 
   before = if at > 0 { marks[at - 1].peak } else { none }
   lower_of(
