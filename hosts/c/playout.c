@@ -9,6 +9,26 @@
 
 #include "loudness.h"
 
+// What the arguments ask for. It's the library that refuses any that are out of range.
+typedef struct {
+  int64_t rate;
+  loudness_Bytes layout;
+  loudness_Goal goal;
+  loudness_F64OrNone reach, notch;
+} Request;
+
+typedef struct {
+  loudness_Reading reading;
+  double gain;
+  loudness_Outcome outcome;
+
+  // Only a gain in notches says how far over the target it leaves the item.
+  loudness_F64OrNone over_target;
+
+  // This is only filled in if there's a reach.
+  loudness_Ride ride;
+} Report;
+
 static const struct {
   const char *name;
   size_t channels;
@@ -44,12 +64,49 @@ static double parse_level(const char *text) {
   return end == text || *end ? NAN : level;
 }
 
-static int complain(const char *message) {
-  fprintf(stderr, "playout: %s\n", message);
-  return 1;
+static loudness_F64OrNone some(double value) {
+  return (loudness_F64OrNone){.is_some = true, .value = value};
 }
 
-// Returns what went wrong, or NULL once the whole input is in the meter.
+// Returns false if there are too few arguments, or too many.
+static bool parse_request(int argc, char **argv, Request *request) {
+  *request = (Request){0};
+  if (argc > 2 && strcmp(argv[1], "--notch") == 0) {
+    request->notch = some(parse_level(argv[2]));
+    argc -= 2;
+    argv += 2;
+  }
+  if (argc != 5 && argc != 6) return false;
+
+  request->rate = parse_rate(argv[1]);
+  request->layout = find_layout(argv[2]);
+  request->goal = (loudness_Goal){.target = parse_level(argv[3]), .ceiling = parse_level(argv[4])};
+  if (argc == 6) request->reach = some(parse_level(argv[5]));
+  return true;
+}
+
+static const char bad_goal[] = "the target and the ceiling have to be from -70 to 0";
+static const char bad_notch[] = "the notch has to be from 0.1 to 3";
+
+static const char *why_no_meter(loudness_BadFormat reason) {
+  return reason == loudness_BadFormat_sample_rate ? "the rate has to be from 8000 to 768000"
+                                                  : "the layout has to be mono, stereo or 5.1";
+}
+
+static const char *why_no_ride(loudness_BadRide reason) {
+  return reason == loudness_BadRide_reach           ? "the reach has to be from 0 to 30"
+         : reason == loudness_BadRide_outran_length ? "an item over a day can't be ridden"
+         : reason == loudness_BadRide_notch         ? bad_notch
+                                                    : bad_goal;
+}
+
+static const char *why_no_gain(loudness_BadRequest reason) {
+  return reason == loudness_BadRequest_reading ? "the reading is impossible"
+         : reason == loudness_BadRequest_notch ? bad_notch
+                                               : bad_goal;
+}
+
+// These four return what went wrong, or NULL if nothing did.
 static const char *add_input(loudness_Meter *meter) {
   float block[4096];
   size_t bytes;
@@ -62,6 +119,51 @@ static const char *add_input(loudness_Meter *meter) {
     }
   }
   return ferror(stdin) ? strerror(errno) : NULL;
+}
+
+static const char *find_ride(const loudness_Meter *meter, const Request *request, Report *report) {
+  double reach = request->reach.value;
+  loudness_RideOrBadRide asked =
+      request->notch.is_some
+          ? loudness_Meter_notched_ride(meter, &request->goal, reach, request->notch.value)
+          : loudness_Meter_ride(meter, &request->goal, reach);
+  if (asked.kind != loudness_RideOrBadRide_ok) return why_no_ride(asked.failed);
+  report->ride = asked.ok;
+  return NULL;
+}
+
+static const char *find_gain(const Request *request, Report *report) {
+  if (request->notch.is_some) {
+    loudness_NotchedSuggestionOrBadRequest asked =
+        loudness_suggest_notched_gain(&report->reading, &request->goal, request->notch.value);
+    if (asked.kind != loudness_NotchedSuggestionOrBadRequest_ok) return why_no_gain(asked.failed);
+    report->gain = asked.ok.gain;
+    report->outcome = asked.ok.outcome;
+    report->over_target = asked.ok.over_target;
+  } else {
+    loudness_SuggestionOrBadRequest asked = loudness_suggest_gain(&report->reading, &request->goal);
+    if (asked.kind != loudness_SuggestionOrBadRequest_ok) return why_no_gain(asked.failed);
+    report->gain = asked.ok.gain;
+    report->outcome = asked.ok.outcome;
+  }
+  return NULL;
+}
+
+static const char *meter_input(const Request *request, Report *report) {
+  *report = (Report){0};
+
+  // A pipe doesn't say how long it is, so this asks for the longest length.
+  loudness_MeterOrBadFormat made =
+      request->reach.is_some
+          ? loudness_Meter_new_for_ride(request->rate, request->layout, loudness_max_ride_seconds)
+          : loudness_Meter_new(request->rate, request->layout);
+  if (made.kind != loudness_MeterOrBadFormat_ok) return why_no_meter(made.failed);
+
+  const char *problem = add_input(&made.ok);
+  if (!problem && request->reach.is_some) problem = find_ride(&made.ok, request, report);
+  report->reading = loudness_Meter_reading(&made.ok);
+  loudness_drop_Meter(&made.ok);
+  return problem ? problem : find_gain(request, report);
 }
 
 // Returns what a figure reads as once it's printed to some places.
@@ -77,9 +179,9 @@ static double shown(double figure, int places) {
 }
 
 // A gain has as many places as its notch needs, from two to six.
-static int places_for(double notch) {
+static int places_for(loudness_F64OrNone notch) {
   int places = 2;
-  while (places < 6 && as_printed(notch, places) != notch) places++;
+  while (notch.is_some && places < 6 && as_printed(notch.value, places) != notch.value) places++;
   return places;
 }
 
@@ -88,26 +190,26 @@ static void print_level(const char *name, loudness_F64OrNone level) {
   else printf("%-12s %6s\n", name, "none");
 }
 
-static void print_suggestion(loudness_NotchedSuggestion suggestion, int places) {
-  printf("%-12s %+6.*f dB, ", "gain", places, shown(suggestion.gain, places));
-  switch (suggestion.outcome.kind) {
+static void print_gain(const Report *report, int places) {
+  printf("%-12s %+6.*f dB, ", "gain", places, shown(report->gain, places));
+  switch (report->outcome.kind) {
     case loudness_Outcome_on_target:
-      if (suggestion.over_target.is_some) {
-        printf("on target, off by %+.2f dB\n", shown(suggestion.over_target.value, 2));
+      if (report->over_target.is_some) {
+        printf("on target, off by %+.2f dB\n", shown(report->over_target.value, 2));
       } else {
         puts("on target");
       }
       break;
     case loudness_Outcome_short_of_target:
       printf("and the ceiling leaves it %.2f dB short\n",
-             shown(suggestion.outcome.short_of_target, 2));
+             shown(report->outcome.short_of_target, 2));
       break;
     case loudness_Outcome_unmeasured:
       puts("too short or too quiet to measure");
       break;
     case loudness_Outcome_too_quiet:
       printf("too quiet, and left %.2f dB under the target\n",
-             shown(suggestion.outcome.too_quiet, 2));
+             shown(report->outcome.too_quiet, 2));
       break;
   }
 }
@@ -125,100 +227,37 @@ static void print_ride(loudness_Ride ride, int64_t rate, int places) {
   }
 }
 
-static const char bad_goal[] = "the target and the ceiling have to be from -70 to 0";
-static const char bad_notch[] = "the notch has to be from 0.1 to 3";
+static void print_report(const Request *request, const Report *report) {
+  print_level("loudness", report->reading.loudness);
+  print_level("range", report->reading.range);
+  print_level("peak", report->reading.peak);
+  print_level("sample peak", report->reading.sample_peak);
 
-static const char *why_no_gain(loudness_BadRequest reason) {
-  return reason == loudness_BadRequest_reading ? "the reading is impossible"
-         : reason == loudness_BadRequest_notch ? bad_notch
-                                               : bad_goal;
+  int places = places_for(request->notch);
+  print_gain(report, places);
+  if (request->reach.is_some) print_ride(report->ride, request->rate, places);
 }
 
-// These two return what went wrong, or NULL once their last argument is filled in. `notch` is NULL
-// if there's none, and then a suggestion has no distance.
-static const char *find_gain(loudness_Reading reading, loudness_Goal goal, const char *notch,
-                             loudness_NotchedSuggestion *suggestion) {
-  if (notch) {
-    loudness_NotchedSuggestionOrBadRequest asked =
-        loudness_suggest_notched_gain(&reading, &goal, parse_level(notch));
-    if (asked.kind != loudness_NotchedSuggestionOrBadRequest_ok) return why_no_gain(asked.failed);
-    *suggestion = asked.ok;
-  } else {
-    loudness_SuggestionOrBadRequest asked = loudness_suggest_gain(&reading, &goal);
-    if (asked.kind != loudness_SuggestionOrBadRequest_ok) return why_no_gain(asked.failed);
-    *suggestion = (loudness_NotchedSuggestion){.gain = asked.ok.gain, .outcome = asked.ok.outcome};
-  }
-  return NULL;
-}
-
-static const char *find_ride(const loudness_Meter *meter, loudness_Goal goal, double reach,
-                             const char *notch, loudness_Ride *ride) {
-  loudness_RideOrBadRide asked =
-      notch ? loudness_Meter_notched_ride(meter, &goal, reach, parse_level(notch))
-            : loudness_Meter_ride(meter, &goal, reach);
-  if (asked.kind == loudness_RideOrBadRide_ok) {
-    *ride = asked.ok;
-    return NULL;
-  }
-  return asked.failed == loudness_BadRide_reach           ? "the reach has to be from 0 to 30"
-         : asked.failed == loudness_BadRide_outran_length ? "an item over a day can't be ridden"
-         : asked.failed == loudness_BadRide_notch         ? bad_notch
-                                                          : bad_goal;
+static int complain(const char *message) {
+  fprintf(stderr, "playout: %s\n", message);
+  return 1;
 }
 
 int main(int argc, char **argv) {
-  const char *notch = NULL;
-  if (argc > 2 && strcmp(argv[1], "--notch") == 0) {
-    notch = argv[2];
-    argc -= 2;
-    argv += 2;
-  }
-
-  if (argc != 5 && argc != 6) {
+  Request request;
+  if (!parse_request(argc, argv, &request)) {
     fputs("usage: playout [--notch DB] RATE mono|stereo|5.1 TARGET_DB CEILING_DB [REACH_DB]"
           " < ITEM.f32\n",
           stderr);
     return 2;
   }
 
-  int64_t rate = parse_rate(argv[1]);
-  loudness_Bytes layout = find_layout(argv[2]);
-  loudness_Goal goal = {.target = parse_level(argv[3]), .ceiling = parse_level(argv[4])};
-  bool has_reach = argc == 6;
-
-  // A pipe doesn't say how long it is, so this asks for the longest length.
-  loudness_MeterOrBadFormat made =
-      has_reach ? loudness_Meter_new_for_ride(rate, layout, loudness_max_ride_seconds)
-                : loudness_Meter_new(rate, layout);
-  if (made.kind == loudness_MeterOrBadFormat_failed) {
-    return complain(made.failed == loudness_BadFormat_sample_rate
-                        ? "the rate has to be from 8000 to 768000"
-                        : "the layout has to be mono, stereo or 5.1");
-  }
-
-  const char *problem = add_input(&made.ok);
-  loudness_Reading reading = loudness_Meter_reading(&made.ok);
-  loudness_Ride ride = {0};
-  if (has_reach && !problem) {
-    problem = find_ride(&made.ok, goal, parse_level(argv[5]), notch, &ride);
-  }
-  loudness_drop_Meter(&made.ok);
-
-  loudness_NotchedSuggestion suggestion = {0};
-  if (!problem) problem = find_gain(reading, goal, notch, &suggestion);
+  Report report;
+  const char *problem = meter_input(&request, &report);
   if (problem) return complain(problem);
 
-  print_level("loudness", reading.loudness);
-  print_level("range", reading.range);
-  print_level("peak", reading.peak);
-  print_level("sample peak", reading.sample_peak);
-
-  int places = notch ? places_for(parse_level(notch)) : 2;
-  print_suggestion(suggestion, places);
-  if (has_reach) {
-    print_ride(ride, rate, places);
-    loudness_drop_Ride(&ride);
-  }
+  print_report(&request, &report);
+  if (request.reach.is_some) loudness_drop_Ride(&report.ride);
   if (fflush(stdout) != 0 || ferror(stdout)) return complain("the report couldn't be written");
   return 0;
 }
