@@ -455,7 +455,7 @@ interviews, with jingles, bangs, shouts, softer voices and pauses, are compared 
 average of all but their pauses. Generated bulletins that are measured whole have to stay so with a
 jingle or a bang put anywhere in them. Generated shows' rides are compared with a plain version of the five
 rules (plain_ride.tests), and so are notched rides, from generated levels and peaks. Items are measured
-again after their gain or their ride is applied, with peaks on both sides of a point. test/hosts.sh
+again after their gain or their ride is applied, with peaks on both sides of a point. test/c_tests.sh
 runs the C callers, with several threads, long talks under a jingle or a bang, an hour-long pause, a
 day-long ride with and without a notch, the largest format, and every byte as the speaker of every
 channel.
