@@ -1,77 +1,133 @@
 # loudness
 
-A loudness meter for a radio playout daemon, written in Stet and called from C. Give it an item's
-samples, and it reports the item's loudness, loudness range and peaks, and suggests a gain toward
-your target that keeps the peaks under your ceiling. For a whole show, it can suggest a *ride*, which
-is a gain that moves. Decoding, scheduling and applying the gain are the daemon's work.
+This is a loudness meter for a radio playout daemon, so that listeners needn't reach for the volume
+knob between interviews and music. It's written in Stet and called from C.
 
-The method borrows ideas from broadcast meters, but **it doesn't claim to comply with any standard.**
+You give it an item's samples, and it reports the item's loudness, loudness range and peaks. It then
+suggests a gain toward your target that keeps the peaks under your ceiling. For a whole show, it can
+suggest a *ride*, which is a gain that moves. It can also give any gain in your mixer's steps, which
+are called *notches*. Decoding, scheduling and applying the gain are the daemon's work.
 
-## Try it
+Pauses mustn't get the voices turned up, so the meter sets aside whatever is under a *gate*, which is
+10 dB below the programme. If only a short jingle or a bang has left speech under that gate, the meter
+counts that *quiet speech* too. Some items fool it, so read [Limits](#limits) before you go on air. The
+method borrows ideas from broadcast meters, but **it doesn't claim to comply with any standard.**
 
-    stet release --lib c loudness.stet -o dist/c
-    cc -O2 -Idist/c hosts/c/playout.c dist/c/libloudness.a -o dist/playout
-    cc -O2 hosts/c/synthesize.c -lm -o dist/synthesize
-    dist/synthesize archive | dist/playout 48000 mono -23 -1
+## Meter an item and get its gain
 
-That meters quiet music with one click in it, for a target of -23 dB and a ceiling of -1 dB:
-
-    loudness     -36.07 dB
-    range          6.80 dB
-    peak          -3.95 dB
-    sample peak   -6.02 dB
-    gain          +2.94 dB, and the ceiling leaves it 10.13 dB short
-
-The other items are `interview`, `music`, `dead` and `show`. `playout` reads any raw, interleaved
-32-bit floats. Give it a reach as well, and it adds a line for each point of the item's ride:
-
-    dist/synthesize show | dist/playout 48000 mono -23 -1 20
-
-       14.000 s   +5.48 dB, -5.50 dB from the target
-       15.000 s   +5.48 dB, -5.53 dB from the target
-       16.000 s   +5.48 dB, pause
-
-Put `--notch 0.5` first, with or without a reach, and the gains come in notches of 0.5 dB:
-
-    dist/synthesize tone -30.3 | dist/playout --notch 0.5 8000 mono -23 -1
-
-    gain          +7.50 dB, on target, off by +0.20 dB
-
-Those gains are printed to as many places as the notch's value needs, from two to six, so a notch of
-0.125 gives `+7.250`. A figure that rounds to zero never has a minus sign.
-
-## Call it from C
+Save this as example.c in this folder. It makes up a quiet tone, where your daemon would decode a file.
 
 ```c
+#include <math.h>
 #include <stdio.h>
 #include "loudness.h"
 
-// Returns false if the item can't be metered.
-bool find_gain(const float *samples, size_t count, double *gain_db) {
+enum { RATE = 48000, BLOCK_FRAMES = 480 };
+
+int main(void) {
+  // Begin the item with its sample rate, and the speaker of each channel.
   loudness_Speaker stereo[] = {loudness_Speaker_left, loudness_Speaker_right};
-  loudness_MeterOrBadFormat made = loudness_Meter_new(48000, (loudness_Bytes){stereo, 2});
-  if (made.kind != loudness_MeterOrBadFormat_ok) return false;
+  loudness_MeterOrBadFormat made = loudness_Meter_new(RATE, (loudness_Bytes){stereo, 2});
+  if (made.kind != loudness_MeterOrBadFormat_ok) return 1;
 
-  // Make this call for each block, as it's decoded.
-  loudness_NothingOrBadSample added = loudness_Meter_add(&made.ok, (loudness_F32Slice){samples, count});
+  // Add its samples a block at a time. These are ten seconds of 1 kHz at -30 dB.
+  bool is_audio = true;
+  for (int start = 0; is_audio && start < 10 * RATE; start += BLOCK_FRAMES) {
+    float block[2 * BLOCK_FRAMES];
+    for (int i = 0; i < BLOCK_FRAMES; i++) {
+      block[2 * i] = block[2 * i + 1] = 0.0316 * sin(2 * M_PI * 1000 * (start + i) / RATE);
+    }
+    loudness_F32Slice samples = {block, 2 * BLOCK_FRAMES};
+    is_audio = loudness_Meter_add(&made.ok, samples).kind == loudness_NothingOrBadSample_ok;
+  }
 
+  // Take the reading, and free the meter.
   loudness_Reading reading = loudness_Meter_reading(&made.ok);
   loudness_drop_Meter(&made.ok);
-  if (added.kind != loudness_NothingOrBadSample_ok) return false;
+  if (!is_audio) return 1;
+  if (reading.loudness.is_some) printf("loudness %.1f dB\n", reading.loudness.value);
 
+  // Ask for the gain. To apply it, multiply the samples by pow(10, gain / 20).
   loudness_Goal goal = {.target = -23, .ceiling = -1};
   loudness_SuggestionOrBadRequest suggested = loudness_suggest_gain(&reading, &goal);
-  if (suggested.kind != loudness_SuggestionOrBadRequest_ok) return false;
+  if (suggested.kind != loudness_SuggestionOrBadRequest_ok) return 1;
+  printf("gain %+.1f dB, ", suggested.ok.gain);
 
-  if (suggested.ok.outcome.kind == loudness_Outcome_short_of_target) {
-    printf("%.1f dB short of the target\n", suggested.ok.outcome.short_of_target);
-  } else if (suggested.ok.outcome.kind == loudness_Outcome_too_quiet) {
-    printf("too quiet, and %.1f dB under the target\n", suggested.ok.outcome.too_quiet);
+  loudness_Outcome outcome = suggested.ok.outcome;
+  switch (outcome.kind) {
+    case loudness_Outcome_on_target: puts("on target"); break;
+    case loudness_Outcome_short_of_target: printf("%.1f dB short\n", outcome.short_of_target); break;
+    case loudness_Outcome_too_quiet: printf("too quiet by %.1f dB\n", outcome.too_quiet); break;
+    case loudness_Outcome_unmeasured: puts("silent, or too short to measure"); break;
   }
-  *gain_db = suggested.ok.gain;  // Multiply the samples by pow(10, gain / 20).
-  return true;
+  return 0;
 }
 ```
+
+Build the library, and then build and run the example. The first command takes a few minutes, since it
+proves and tests the library. Write `build` in place of `release` to skip that.
+
+    stet release --lib c loudness.stet -o dist/c
+    cc -O2 -Idist/c example.c dist/c/libloudness.a -lm -o dist/example
+    dist/example
+
+It prints this:
+
+```text
+loudness -30.0 dB
+gain +7.0 dB, on target
+```
+
+An item is `short_of_target` if the ceiling holds its gain back, and `too_quiet` if it may be a dead
+input. Both outcomes say how many dB under the target the item is left.
+
+## What's proved, and what's only tested
+
+Stet proves these statements about the library for every input, apart from rounding of up to 1e-8 dB.
+`stet prove --list-claims` gives their exact terms.
+
+- **The ceiling holds.** The gain never takes the measured peak over it, and that peak is at least as
+  high as every sample in every channel. How far the wave rises between samples is only tested, and so
+  is turning a height into dB.
+- **You're told of any shortfall.** The gain takes the measured loudness to the target, or else you're
+  told how far short it falls. Only the ceiling, the rule for dead inputs or a notch leaves it short.
+- **An item that's unmeasured or reads under -50 dB is never turned up,** and isn't ridden. What a dead
+  input reads is only tested.
+- **Chopping changes nothing.** The same samples leave exactly the same meter, in blocks of any size.
+- **A pause moves neither the gate nor the loudness,** however long it goes on. A pause here is audio
+  that's under the gate, and whose level doesn't jump as speech does. Which sounds make those jumps is
+  only tested, and so are a pause's edges and its effect on the range.
+- **Quiet speech follows its rule.** None is found with a minute over the gate. Otherwise it's found
+  only under loud parts that are brief beside it, and always if the loudest speech there is enough for
+  that. Judging the talk without its jingles never loses any. Counting those lengths, finding softer
+  voices, picking out the jingles and adding what's found to the reading are only tested. So it's only
+  tested that a jingle never hides a voice.
+- **A ride keeps each second's peak under the ceiling, and moves by 3 dB a second at most.** It takes the
+  programme toward the target as far as the reach, the peaks and that speed allow, and says how far off
+  it is. It never lifts a pause above what the programme on either side wants. These proofs start from
+  each point's level and each second's peak, within ±1000 dB. Finding those and the pauses in the audio
+  is only tested. So are the points' spacing, the peak once a ride is applied, and that a pause isn't
+  held too low.
+- **With a notch, every gain is a whole number of notches.** It's the nearest one, unless that would
+  pass the ceiling, move a ride too fast or lift a pause. That a figure such as 7.35, which a float can't
+  hold, counts as halfway is only tested.
+- **Only bad input is refused,** and a refused block changes nothing. A stored reading is bad if its
+  loudness or peak is NaN or beyond ±1000 dB, or if it has a loudness but no peak. That a meter's own
+  reading is never bad is only tested, and so is its record of whether the item can be ridden.
+- **The library never panics.** Adding a block and taking a reading always finish, and never allocate.
+  That leaves out running out of memory, and the generated C that takes each call. That no rate or layout
+  makes that C abort is only tested.
+
+Everything else is only tested. That includes the hearing filter, the channels' weights, the loudness's
+value in dB, the range, the peaks' accuracy and `playout`. The tests compare the meter and its rides with
+slow, plain versions on generated items, and measure items again with their gains applied. The C tests
+try several threads, an hour-long pause, a day-long ride, the largest format and many of the figures in
+"Limits". All the audio is synthesized (signals.tests and hosts/c/). It has tones, clicks and chords, a
+buzzing voice, four uneven talkers, and backgrounds such as hiss, hum, rumble, traffic and crackle.
+
+To check it all, run `stet prove --thorough` and then `stet test --thorough --scripts`.
+
+## Rules for the calls
 
 - Keep one meter for each item. Meters share nothing, but don't use one on two threads at once.
 - The rate is from 8,000 to 768,000 Hz, with 1 to 64 channels. The target and the ceiling are from
@@ -85,9 +141,10 @@ bool find_gain(const float *samples, size_t count, double *gain_db) {
   middle of a frame. A block with a NaN, or a sample beyond ±1000, is refused whole.
 - A reading is of the audio so far, as if it ended there, so take the gain from a whole item's. It's
   plain data, which you can store and use again with another target.
-- Only beginning an item and asking for a ride allocate. A meter takes about 220 KB, plus 100 ms of
-  samples. Those calls abort the process if memory runs out, unless you make them inside
-  `loudness_TRY`. An hour of 48 kHz stereo takes about 3 s on one core of a recent server.
+- A meter takes about 220 KB, plus 100 ms of samples. An hour of 48 kHz stereo takes about 3 s on one
+  core of a recent server.
+- Only beginning an item and asking for a ride allocate. Those calls abort the process if memory runs
+  out, unless you make them inside `loudness_TRY`.
 - What's made inside `loudness_TRY` with a heap has to be dropped with that heap, as in
   `loudness_TRY(&heap, loudness_drop_Meter(&meter))`. A plain drop aborts the process.
 
@@ -124,8 +181,10 @@ bool apply_ride(const loudness_Meter *meter, float *samples, size_t frames, size
 - `max_seconds` is from 1 to 86,400. Any other is refused for its `length`, after the format's
   reasons. The meter takes 164 more bytes for each of those seconds, which is 14 MB for a day. An item
   that outruns them is metered as usual, but gets no ride.
-- The last argument of `loudness_Meter_ride` is the reach, from 0 to 30 dB. A ride is refused for its
-  `target` first, then its `ceiling`, its `reach`, `not_begun_for_ride` and `outran_length`.
+- The last argument of `loudness_Meter_ride` is the *reach*, from 0 to 30 dB, which is how far the ride
+  may want to go from the gain that takes the whole item to the target.
+- A ride is refused for its `target` first, then its `ceiling`, its `reach`, `not_begun_for_ride` and
+  `outran_length`.
 - You can ask at any time, and that changes nothing. The ride is for the audio so far, and more audio
   can change any of its points. Asking allocates, so keep it off the audio thread. A day's ride takes
   about 0.1 s at most.
@@ -172,6 +231,40 @@ void log_gains(const loudness_Reading *reading, const loudness_Meter *meter) {
 - A ride would move more than 3 dB in a second. It moves by as many notches as fit in that.
 - A pause would get more than the programme on either side of it wants. So between voices that want
   +7.3 and get +7.5, a pause gets +7.
+
+## Meter an item from the command line
+
+`playout` is a small caller, and `synthesize` makes items for it. Build them once you have the library:
+
+    cc -O2 -Idist/c hosts/c/playout.c dist/c/libloudness.a -o dist/playout
+    cc -O2 hosts/c/synthesize.c -lm -o dist/synthesize
+    dist/synthesize archive | dist/playout 48000 mono -23 -1
+
+That meters quiet music with one click in it, for a target of -23 dB and a ceiling of -1 dB:
+
+    loudness     -36.07 dB
+    range          6.80 dB
+    peak          -3.95 dB
+    sample peak   -6.02 dB
+    gain          +2.94 dB, and the ceiling leaves it 10.13 dB short
+
+The other items are `interview`, `music`, `dead` and `show`. `playout` reads any raw, interleaved
+32-bit floats. Give it a reach as well, and it adds a line for each point of the item's ride:
+
+    dist/synthesize show | dist/playout 48000 mono -23 -1 20
+
+       14.000 s   +5.48 dB, -5.50 dB from the target
+       15.000 s   +5.48 dB, -5.53 dB from the target
+       16.000 s   +5.48 dB, pause
+
+Put `--notch 0.5` first, with or without a reach, and the gains come in notches of 0.5 dB:
+
+    dist/synthesize tone -30.3 | dist/playout --notch 0.5 8000 mono -23 -1
+
+    gain          +7.50 dB, on target, off by +0.20 dB
+
+Those gains are printed to as many places as the notch's value needs, from two to six, so a notch of
+0.125 gives `+7.250`. A figure that rounds to zero never has a minus sign.
 
 ## Limits
 
@@ -353,114 +446,3 @@ other item is, and so is one at exactly -50 dB.
    samples of a point, which is 2 ms at most, may count on both sides.
 
 An item that's unmeasured or under -50 dB isn't ridden. Every point is a pause, with the single gain.
-
-## What's proved
-
-All of this is about the library. `playout` and the C examples above aren't proved.
-
-**The ceiling and the target,** without a notch (gain.stet, ceiling.stet)
-- The suggested gain never takes the reading's peak over the ceiling.
-- In every format, the sample peak is the level of the item's highest sample, in any channel and up
-  to its very last one. The peak is the level of a height that's at least as great. How far the wave
-  rises between samples is only tested, and so is the `log10` that turns a height into dB.
-- A reading that's unmeasured, or whose loudness is under -50 dB, is never turned up. It's
-  `too_quiet` exactly when its loudness is under both -50 dB and the target. What a dead input reads
-  is only tested.
-- The gain takes the reading's loudness to the target, or else you're told how far short it falls.
-  The peak is then within 0.011 dB of the ceiling, or the item is too quiet and its gain is 0.
-
-**Rides,** without a notch (riding.stet, rides.stet)
-
-These proofs start from each point's level and each second's peak, and hold if none is NaN or beyond
-±1000 dB. Finding the levels, the peaks and the pauses in the audio is only tested. So are
-`frames_apart`, and the peak that an item measures once its ride is applied.
-- In an item that's ridden, the gains at both ends of each second keep its peak under the ceiling, and
-  are within 3 dB of each other, apart from rounding.
-- A point that isn't a pause wants the gain nearest the base that leaves it within 2 dB of the target,
-  as far as the reach allows. It never gets more, and gets less only if a peak or a neighbor holds it
-  down. You're told how far from the target that leaves it.
-- However long a pause lasts, it gets no more than the nearest programme on either side wants. That it
-  isn't held lower than it needs to be is only tested.
-- An item that's unmeasured or under -50 dB gets a pause with its single gain at every point.
-
-**Notches** (notches.stet, notched_gain.stet, notched_riding.stet)
-
-These allow up to 1e-8 dB for rounding. What's only tested of a ride is only tested with a notch too.
-- Every gain is a whole number of notches, and every distance and shortfall is for that gain.
-- The peak stays under the ceiling, and an item that's unmeasured or under -50 dB is never turned up.
-  Its ride has a pause with its notched single gain at every point.
-- A ride still moves 3 dB a second at most, and no pause gets more than the nearest programme on either
-  side wants.
-- Each gain is at its nearest notch. It's lower only where one more notch would pass the ceiling's
-  margin, move over 3 dB in a second or lift a pause too far. That a figure such as 7.35, which a float
-  can't hold, counts as halfway is only tested.
-- The single gain's outcome is of the same kind as without a notch, except that an item is short if
-  the ceiling keeps it from its nearest notch.
-
-**Chopping** (chopping.stet)
-- Cutting a block of valid samples in two, anywhere, leaves exactly the same meter, and so any
-  chopping does. That includes what it keeps for a ride.
-
-**Pauses** (gate_rule.stet, pauses.stet, long_pause.stet)
-- The loudness gate stops at the first band that's more than 10 dB under the average of the louder
-  windows, with silence making those up to 20 s.
-- Once a meter is in a pause, its loudness stays exactly the same for as long as that goes on. The
-  single gain never takes that loudness over the target, though a notch can add up to half a notch.
-
-A pause here is any audio whose windows are all under that gate, and whose level doesn't jump as
-speech does. A pause's edges, its effect on the range, and which sounds make those jumps are only
-tested. Some background does make them, such as far-off talk, crackle or a throbbing hum, and the proof
-says nothing about a pause that's filled with that.
-
-**Quiet speech** (windows.stet, quiet_speech.stet, loud_sounds.stet)
-- Each step's 400 ms and 3 s windows are counted once, with their average power, and as speech
-  exactly when the level jumps as "Speech" above says. A 3 s window is speech if any 400 ms window in
-  it is. How samples become the steps' powers and held powers is only tested.
-- With a minute over the gate, no quiet speech is found, and the loudness is the average of just what
-  passed the gate.
-- With less, the rule for quiet speech finds some only if the loud parts come to under 40 s, and the
-  rest is at least eight times as long. The rest is the speech under the gate and whatever else passed
-  the gate, even steady music.
-- If the loudest speech under the gate is enough for that, quiet speech is always found. If that speech
-  is itself too long to be a loud part over softer voices, that rule leaves them out.
-- Judging a talk without its jingles and bangs never loses quiet speech that's found with them. It
-  counts only if it leaves something out, that's under 40 s, and the rest is eight times as long.
-
-Counting those lengths, finding softer voices, and adding what's found to the loudness and the range
-are only tested. So is picking out the jingles and bangs, and so that they never hide a voice.
-
-**Refusals and crashes** (loudness.stet, gain.stet, rides.stet)
-- A format is refused exactly when its rate, its number of channels or a speaker is out of range,
-  and the reason is the first of those that's wrong. For a ride, its length comes after those.
-- A ride is refused exactly when a setting is out of range, or the meter's record says that the item
-  wasn't begun for a ride or has outrun its length. The reason is the first of those. That the meter
-  keeps that record correctly is only tested.
-- A block is refused exactly when it has a bad sample. You're told the first, and the meter is
-  unchanged.
-- A gain is refused exactly when a setting is out of range, or the reading has a loudness or a peak
-  that's NaN or beyond ±1000 dB, or a loudness but no peak. That a meter's own reading is never like
-  that is only tested.
-- With a notch, a gain or a ride is refused for the same reason as without one, and otherwise exactly
-  when the notch is out of range.
-- The library's code never panics, and no index or integer goes out of range. That leaves out running
-  out of memory, and the generated C that takes each call. That no rate or layout makes that C abort
-  is only tested. Adding a block and taking a reading always finish, and never allocate.
-
-## What's only tested
-
-The filter's response, the channels' weights, the loudness's value in dB, the range and the peaks'
-accuracy are tested too, and not proved. The peak finder is compared with a plain version, and so is
-the whole method from the steps' powers to the loudness and the range (plain_meter.tests). Generated
-interviews, with jingles, bangs, shouts, softer voices and pauses, are compared with the plain
-average of all but their pauses. Generated bulletins that are measured whole have to stay so with a
-jingle or a bang put anywhere in them. Generated shows' rides are compared with a plain version of the five
-rules (plain_ride.tests), and so are notched rides, from generated levels and peaks. Items are measured
-again after their gain or their ride is applied, with peaks on both sides of a point. test/c_tests.sh
-runs the C callers, with several threads, long talks under a jingle or a bang, an hour-long pause, a
-day-long ride with and without a notch, the largest format, and every byte as the speaker of every
-channel.
-
-All the test audio is synthesized (signals.tests and hosts/c/). It has sines, clicks and chords. The
-voices are a 140 Hz buzz in even syllables, and four talkers whose phrases and syllables vary at
-random. The pauses have white noise, hum, ventilation, rumble, traffic, a fridge, clicks, crackle or a
-rattle.
