@@ -85,5 +85,7 @@ fn Talk.judge_alone(self) -> Anchor? {
 
 // Returns the talk with only its speech from `band` down.
 fn Talk.with_gate_at(self, band: Size) -> Talk {
+  claim every lower in band..band_count { identical(result.at(lower), @item.speech[lower]) }
+
   Talk { ..self, item: Gated { ..@item, over_gate: @item.over_gate.first_items(band) } }
 }
